@@ -1,0 +1,33 @@
+// The sediment, which keeps a band for every night.
+import ./units { Column, Lighting, column_count }
+
+// The carbon that has settled in each column, which is also how thick it lies there.
+pub type Layer = List<Size> where it.size == column_count
+
+// What one night's feeding left behind, and how brightly each column was lit on that night.
+pub data Band { thickness: Layer, lighting: Lighting }
+
+pub fn Band.carbon(self) -> Int { @thickness.sum() }
+
+// The oldest band comes first. `fresh` lies on top of them all, and is still growing.
+pub type Seabed { pub readonly bands: List<Band>, pub readonly fresh: Layer }
+
+pub fn Seabed.new() -> Seabed { Seabed { bands: [], fresh: List.filled(column_count, 0) } }
+
+pub fn Seabed.carbon(self) -> Int { @bands.sum(band => band.carbon()) + @fresh.sum() }
+
+pub fn Seabed.settle(edit self, column: Column, carbon: Size) {
+  claim @carbon() == old @carbon() + carbon
+  claim @fresh[column] == old @fresh[column] + carbon
+  claim @bands == old @bands
+
+  @fresh[column] += carbon
+}
+
+// Makes the fresh layer into a band, on top of the others.
+pub fn Seabed.bury(edit self, lighting: Lighting) {
+  claim @carbon() == old @carbon()
+  claim @bands == old @bands + [Band { thickness: old @fresh, lighting }]
+
+  @bands.push(Band { thickness: replace(edit @fresh, List.filled(column_count, 0)), lighting })
+}
