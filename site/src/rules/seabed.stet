@@ -10,23 +10,27 @@ pub data Band { thickness: Layer, lighting: Lighting }
 pub fn Band.carbon(self) -> Int { @thickness.sum() }
 
 // The oldest band comes first. `fresh` lies on top of them all, and is still growing.
-pub type Seabed { pub readonly bands: List<Band>, pub readonly fresh: Layer }
+pub type Seabed {
+  pub readonly bands: List<Band>,
+  pub readonly fresh: Layer,
+  pub readonly carbon: Size = 0,
+}
+  claim @carbon == @bands.sum(band => band.thickness.sum()) + @fresh.sum()
 
 pub fn Seabed.new() -> Seabed { Seabed { bands: [], fresh: List.filled(column_count, 0) } }
 
-pub fn Seabed.carbon(self) -> Int { @bands.sum(band => band.carbon()) + @fresh.sum() }
-
 pub fn Seabed.settle(edit self, column: Column, carbon: Size) {
-  claim @carbon() == old @carbon() + carbon
+  claim @carbon == old @carbon + carbon
   claim @fresh[column] == old @fresh[column] + carbon
   claim @bands == old @bands
 
   @fresh[column] += carbon
+  @carbon += carbon
 }
 
 // Makes the fresh layer into a band, on top of the others.
 pub fn Seabed.bury(edit self, lighting: Lighting) {
-  claim @carbon() == old @carbon()
+  claim @carbon == old @carbon
   claim @bands == old @bands + [Band { thickness: old @fresh, lighting }]
 
   @bands.push(Band { thickness: replace(edit @fresh, List.filled(column_count, 0)), lighting })

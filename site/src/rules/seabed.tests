@@ -9,7 +9,7 @@ test "each band holds what settled since the one below it was buried" {
 
   expect seabed.bands.map(band => (band.thickness[3], band.thickness[4])) == [(7, 0), (0, 1)]
   expect seabed.bands.map(band => band.lighting[0]) == [1500, 2700]
-  expect seabed.fresh[3] == 20 and seabed.carbon() == 28
+  expect seabed.fresh[3] == 20 and seabed.carbon == 28
 }
 
 test "a night that leaves nothing still has its band" {
