@@ -1,0 +1,105 @@
+// One animal, and what it does on its turn.
+import ./algae { Algae }
+import ./choice { Hunger, Visibility, choose_depth, choose_limit, starving }
+import ./dice { Dice }
+import ./pellets { Pellet, Pellets }
+import ./units { Depth, Light, Lighting, Place, column_at, floor_depth, meter, slice_width }
+
+// `pace` is the farthest that it can rise in one turn.
+pub table Kind  | label: Str      | visibility: Visibility | pace: Depth {
+  copepod       | "Copepod"       | 94                     | 240
+  sea_butterfly | "Sea butterfly" | 116                    | 190
+  krill         | "Krill"         | 146                    | 290
+}
+
+// The units of carbon that an animal holds.
+pub const full = starving
+pub type Gut = Int where 0 <= it <= full
+
+// An animal only digests a meal into pellets once it's resting this far down.
+const resting_depth = 200 * meter
+
+// What an animal is born with.
+pub data Traits { kind: Kind, visibility: Visibility, feeding_depth: Depth }
+
+pub data Position { place: Place, depth: Depth }
+
+// `came_from` is where it was before its last turn.
+pub data Grazer { traits: Traits, gut: Gut, at: Position, came_from: Position }
+
+// It hatches hungry, at the depth that it would choose.
+pub fn Grazer.hatch(lighting: Lighting, edit dice: Dice) -> Grazer {
+  claim result.gut == 0
+
+  kind: Kind = match dice.below(100) {
+    0..=57 => :copepod
+    58..=74 => :sea_butterfly
+    else => :krill
+  }
+
+  visibility = kind.visibility + dice.below(12)
+  feeding_depth = 5 * meter + dice.below(70 * meter) + dice.below(25 * meter)
+  place = dice.below(slice_width)
+  depth =
+    choose_depth(choose_limit(starving, visibility), feeding_depth, lighting[column_at(place)])
+  at = Position { place, depth }
+  Grazer { traits: Traits { kind, visibility, feeding_depth }, gut: 0, at, came_from: at }
+}
+
+pub fn Grazer.hunger(self) -> Hunger { full - @gut }
+
+pub fn Grazer.limit(self) -> Light { choose_limit(@hunger(), @traits.visibility) }
+
+// The depth that it picks under this light.
+pub fn Grazer.goal(self, lighting: Lighting) -> Depth {
+  choose_depth(@limit(), @traits.feeding_depth, lighting[column_at(@at.place)])
+}
+
+pub proof fn the_hungrier_twin_is_never_the_shyer(a: Grazer, b: Grazer, lighting: Lighting) {
+  require a.traits == b.traits and a.gut <= b.gut
+  claim a.limit() >= b.limit()
+  claim if a.at.place == b.at.place { a.goal(lighting) <= b.goal(lighting) }
+}
+
+// It heads for its goal, and can dive faster than it can rise. The water jostles it too.
+pub fn Grazer.swim(edit self, lighting: Lighting, edit dice: Dice) {
+  claim @gut == old @gut and @traits == old @traits
+
+  pace = @traits.kind.pace
+  stroke = ((@goal(lighting) - @at.depth) * 3 / 4).clamp(-pace, 2 * pace)
+  drift = current(@at.depth) + dice.below(61) - 30
+  @came_from = @at
+  @at = Position {
+    place: (@at.place + drift).floor_mod(slice_width),
+    depth: (@at.depth + stroke + dice.below(41) - 20).clamp(0, floor_depth),
+  }
+}
+
+// The surface flows east, and the deep water flows back.
+fn current(depth: Depth) -> Int { 30 - depth / 70 }
+
+pub fn Grazer.graze(edit self, edit food: Algae, edit dice: Dice) {
+  claim @gut + food.carbon() == old @gut + old food.carbon()
+
+  if @gut < full and food.bite(column_at(@at.place), @at.depth, edit dice) { @gut += 1 }
+}
+
+// A well-fed animal burns more, and what it breathes out goes back to the air.
+pub fn Grazer.breathe(edit self, edit air: Size, edit dice: Dice) {
+  claim @gut + air == old @gut + old air
+
+  if dice.below(150) < @gut {
+    @gut -= 1
+    air += 1
+  }
+}
+
+pub fn Grazer.digest(edit self, edit falling: Pellets, edit dice: Dice) {
+  claim @gut + falling.carbon() == old @gut + old falling.carbon()
+  claim if @at.depth < 200 * meter { identical(falling, old falling) }
+
+  if @at.depth < resting_depth or @gut < 3 or dice.below(36) > 0 { return }
+  carbon = min(@gut, pellets.heaviest)
+  falling.release(Pellet { place: @at.place, depth: @at.depth, carbon })
+  @gut -= carbon
+}
