@@ -27,3 +27,7 @@ pub type Light = Int where 0 <= it <= brightest
 pub type Lighting = [Light; column_count]
 
 pub fn light_at(surface: Light, depth: Depth) -> Light { max(surface - depth, 0) }
+
+// Times are in minutes, from a midnight.
+pub const hour = 60
+pub const day = 24 * hour

@@ -1,0 +1,88 @@
+// The whole slice of ocean, and the carbon that goes round in it.
+import ./algae { Algae }
+import ./dice { Dice }
+import ./grazer { Grazer }
+import ./light_meter { LightMeter }
+import ./pellets { Pellets }
+import ./seabed { Seabed }
+import ./units { Lighting, day, hour }
+
+pub const all_carbon = 1_000_000_000
+
+// The animals are split into shifts, and one shift takes its turn each minute.
+pub const shift_count = 10
+pub type Shift = Int where 0 <= it < shift_count
+
+// A night's light is measured between these times, which leaves out the twilight. Its pellets fall
+// all through the next day, so its band is buried as the next night begins.
+pub const nightfall = 21 * hour
+const night_end = 3 * hour
+
+// Other modules can't write these fields, so nothing that they do can make or lose carbon.
+pub type Ocean {
+  pub readonly minute: Size,
+  pub readonly air: Size = all_carbon,
+  pub readonly algae: Algae = Algae(),
+  pub readonly grazers: List<Grazer>,
+  pub readonly pellets: Pellets = Pellets(),
+  pub readonly seabed: Seabed = Seabed(),
+  pub readonly night_light: LightMeter = LightMeter(),
+  dice: Dice,
+}
+  claim @air + @algae.carbon() + carbon_in(@grazers) + @pellets.carbon() + @seabed.carbon
+    == all_carbon
+
+pub fn carbon_in(grazers: [Grazer]) -> Int { grazers.sum(animal => animal.gut) }
+
+// An ocean of hungry animals, with all of its carbon still in the air.
+pub fn Ocean.new(seed: u32, population: Size, minute: Size, lighting: Lighting) -> Ocean {
+  var dice = Dice(seed), grazers = List<Grazer>()
+  for _ in 0..population {
+    invariant carbon_in(grazers) == 0
+
+    grazers.push(Grazer.hatch(lighting, edit dice))
+  }
+
+  Ocean { minute, grazers, dice }
+}
+
+// Where a shift's animals begin and end in `grazers`.
+pub fn Ocean.bounds_of(self, shift: Shift) -> (Size, Size) {
+  (@grazers.size * shift / shift_count, @grazers.size * (shift + 1) / shift_count)
+}
+
+// Lets a minute pass under this light.
+pub fn Ocean.step(edit self, lighting: Lighting) {
+  // Buried bands keep their order and thickness, and each nightfall adds one.
+  claim @seabed.bands[..(old @seabed.bands).size] == old @seabed.bands
+  claim @seabed.bands.size
+    == old @seabed.bands.size + (if @minute % day == nightfall { 1 } else { 0 })
+
+  @minute += 1
+  @algae.grow(edit @air, lighting, edit @dice)
+  @pellets.sink(edit @seabed)
+  @take_turns(@minute % shift_count, lighting)
+
+  time = @minute % day
+  if time == nightfall { @begin_night() }
+  if time >= nightfall or time < night_end { @night_light.expose(lighting) }
+}
+
+fn Ocean.take_turns(edit self, shift: Shift, lighting: Lighting) {
+  (first, end) = @bounds_of(shift)
+  for index in first..end {
+    invariant @air + @algae.carbon() + carbon_in(@grazers) + @pellets.carbon() + @seabed.carbon
+      == all_carbon
+
+    edit animal = @grazers[index]
+    animal.digest(edit @pellets, edit @dice)
+    animal.breathe(edit @air, edit @dice)
+    animal.graze(edit @algae, edit @dice)
+    animal.swim(lighting, edit @dice)
+  }
+}
+
+fn Ocean.begin_night(edit self) {
+  @seabed.bury(@night_light.average())
+  @night_light = LightMeter()
+}
