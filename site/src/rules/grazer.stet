@@ -75,7 +75,7 @@ pub fn Grazer.swim(edit self, lighting: Lighting, edit dice: Dice) {
   }
 }
 
-// The surface flows east, and the deep water flows back.
+// The surface flows to the right, and the deep water flows back.
 fn current(depth: Depth) -> Int { 30 - depth / 70 }
 
 pub fn Grazer.graze(edit self, edit food: Algae, edit dice: Dice) {

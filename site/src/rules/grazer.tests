@@ -18,7 +18,7 @@ test "an animal rises to its food in the dark, and dives from the sun" {
   expect 417 <= meters_after_swimming(copepod(full, 30), sunlight) <= 423
 }
 
-test "an animal that drifts off the east side comes back at the west" {
+test "an animal that drifts off the right side comes back at the left" {
   var grazer = copepod(0, 30), dice = Dice(1)
   grazer.at.place = slice_width - 1
   for _ in 0..10 { grazer.swim([starlight; column_count], edit dice) }

@@ -5,7 +5,7 @@ pub const meter = 10
 pub const floor_depth = 600 * meter
 pub type Depth = Int where 0 <= it <= floor_depth
 
-// A Place runs from west to east, and whatever drifts off one side comes back at the other.
+// A Place runs from left to right, and whatever drifts off one side comes back at the other.
 pub const column_count = 256
 pub const column_width = 128
 pub const slice_width = column_count * column_width
