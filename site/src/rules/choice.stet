@@ -11,7 +11,7 @@ pub type Hunger = Int where 0 <= it <= starving
 pub type Visibility = Int where 80 <= it <= 160
 
 // Even a full animal has some appetite, since it will be hungry again.
-fn appetite(hunger: Hunger) -> Int { 130_000 + 7500 * hunger }
+fn appetite(hunger: Hunger) -> Int { 115_000 + 7000 * hunger }
 
 // What a limit is worth to an animal. Each step toward the light brings it as much nearer to its
 // food as the last did, but adds more danger than the last did.

@@ -6,12 +6,12 @@ fn meters_down(hunger: Hunger, surface: Light) -> Int {
 
 test "by starlight even a full animal stays near the top" {
   expect meters_down(starving, starlight) == 10
-  expect meters_down(0, starlight) == 20
+  expect meters_down(0, starlight) == 35
 }
 
 test "under a full moon only a hungry animal comes up to feed" {
-  expect meters_down(starving, full_moonlight) == 20
-  expect meters_down(0, full_moonlight) == 140
+  expect meters_down(starving, full_moonlight) == 43
+  expect meters_down(0, full_moonlight) == 155
 }
 
 test "by day every animal hides, but none needs the floor" (

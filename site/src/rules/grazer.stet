@@ -88,7 +88,7 @@ pub fn Grazer.graze(edit self, edit food: Algae, edit dice: Dice) {
 pub fn Grazer.breathe(edit self, edit air: Size, edit dice: Dice) {
   claim @gut + air == old @gut + old air
 
-  if dice.below(150) < @gut {
+  if dice.below(180) < @gut {
     @gut -= 1
     air += 1
   }
@@ -98,7 +98,7 @@ pub fn Grazer.digest(edit self, edit falling: Pellets, edit dice: Dice) {
   claim @gut + falling.carbon() == old @gut + old falling.carbon()
   claim if @at.depth < 200 * meter { identical(falling, old falling) }
 
-  if @at.depth < resting_depth or @gut < 3 or dice.below(36) > 0 { return }
+  if @at.depth < resting_depth or @gut < 3 or dice.below(44) > 0 { return }
   carbon = min(@gut, pellets.heaviest)
   falling.release(Pellet { place: @at.place, depth: @at.depth, carbon })
   @gut -= carbon

@@ -14,8 +14,8 @@ fn meters_after_swimming(take grazer: Grazer, surface: Light) -> Int {
 
 test "an animal rises to its food in the dark, and dives from the sun" {
   expect 27 <= meters_after_swimming(copepod(0, 400), starlight) <= 33
-  expect 297 <= meters_after_swimming(copepod(0, 30), sunlight) <= 303
-  expect 417 <= meters_after_swimming(copepod(full, 30), sunlight) <= 423
+  expect 320 <= meters_after_swimming(copepod(0, 30), sunlight) <= 326
+  expect 432 <= meters_after_swimming(copepod(full, 30), sunlight) <= 438
 }
 
 test "an animal that drifts off the right side comes back at the left" {
