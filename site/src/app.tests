@@ -31,7 +31,7 @@ fn y_at(meters: Int) -> F64 { F64(y_of_depth(F32(meters * 10))) }
 test "the copepods glow in a layer, with darker water above and below" {
   set_time_limit(120s)
   tab = open_ocean()
-  layer = color_near(tab, 0.05, y_at(160))
-  expect layer.g > color_near(tab, 0.05, y_at(100)).g + 40
-  expect layer.g > color_near(tab, 0.05, y_at(400)).g + 40
+  layer = color_near(tab, 0.05, y_at(280))
+  expect layer.g > color_near(tab, 0.05, y_at(190)).g + 40
+  expect layer.g > color_near(tab, 0.05, y_at(500)).g + 40
 }

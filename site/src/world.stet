@@ -1,12 +1,11 @@
 // The ocean under its sky, as time passes. Nothing here is on the GPU, so it outlasts losing that.
+import ./opening
 import ./rules/ocean { Ocean }
 import ./rules/sky { Sky }
-import ./rules/units { day, hour }
+import ./rules/units { day }
 
 // A day lasts a minute.
 const minutes_per_second = 24.0
-
-const opening_minute = 18 * hour + 20
 
 // `part_minute` is how far time has run past the ocean's last step, from 0.0 to 1.0.
 pub type World {
@@ -16,13 +15,12 @@ pub type World {
 }
 
 pub fn World.new(seed: u32, population: Size = 100_000) -> World {
-  first_sky = Sky { time_of_day: F32(opening_minute) / day, phase: 0.4 }
-  World { ocean: Ocean(seed, population, opening_minute, first_sky.lighting()), sky: first_sky }
+  World { ocean: opening.first_ocean(seed, population), sky: opening.first_sky() }
 }
 
 // The time that waves and fins keep.
 pub fn World.seconds(self) -> F32 {
-  F32((F64(@ocean.minute - opening_minute) + @part_minute) / minutes_per_second)
+  F32((F64(@ocean.minute - opening.minute) + @part_minute) / minutes_per_second)
 }
 
 // The sky moves smoothly, and the ocean a minute at a time.

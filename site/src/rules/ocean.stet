@@ -5,7 +5,7 @@ import ./grazer { Grazer }
 import ./light_meter { LightMeter }
 import ./pellets { Pellets }
 import ./seabed { Seabed }
-import ./units { Lighting, day, hour }
+import ./units { Light, Lighting, column_count, day, hour, starlight, sunlight }
 
 pub const all_carbon = 1_000_000_000
 
@@ -85,4 +85,65 @@ fn Ocean.take_turns(edit self, shift: Shift, lighting: Lighting) {
 fn Ocean.begin_night(edit self) {
   @seabed.bury(@night_light.average())
   @night_light = LightMeter()
+}
+
+// ## The past
+
+// An ocean that's already alive. Playing the earlier nights out would take too long, so their
+// sediment is estimated from their light. All of its carbon still comes out of the air.
+pub fn Ocean.with_past(
+  seed: u32,
+  population: Size,
+  minute: Size,
+  lighting: Lighting,
+  nights: [Lighting],
+) -> Ocean {
+  var ocean = Ocean(seed, population, minute, lighting)
+  for number, night in nights {
+    if number > 0 { ocean.begin_night() }
+    ocean.estimate_night(night)
+  }
+
+  ocean.sunbathe(5 * hour)
+  ocean.serve_a_meal()
+  ocean.sunbathe(5 * hour)
+  ocean
+}
+
+fn Ocean.estimate_night(edit self, lighting: Lighting) {
+  @night_light.expose(lighting)
+  for column, light in lighting {
+    invariant @air + @seabed.carbon == old @air + old @seabed.carbon
+
+    carbon = min(usual_sediment(light) * (900 + @dice.below(200)) / 1000, @air)
+    @air -= carbon
+    @seabed.settle(column, carbon)
+  }
+}
+
+// This curve was fitted to what 100,000 animals leave in one column.
+fn usual_sediment(light: Light) -> Size { max(2450 - max(light - starlight, 0).pow(2) / 1100, 0) }
+
+fn Ocean.sunbathe(edit self, minutes: Size) {
+  for _ in 0..minutes {
+    invariant @air + @algae.carbon() == old @air + old @algae.carbon()
+
+    @algae.grow(edit @air, [sunlight; column_count], edit @dice)
+  }
+}
+
+fn Ocean.serve_a_meal(edit self) {
+  for index in 0..@grazers.size { @serve(index, @dice.below(6) * @dice.below(6)) }
+}
+
+fn Ocean.serve(edit self, index: Size, bites: Size) {
+  var diner = copy @grazers[index]
+  diner.at.depth = diner.traits.feeding_depth
+  for _ in 0..bites {
+    invariant diner.gut + @algae.carbon() == old @grazers[index].gut + old @algae.carbon()
+
+    diner.graze(edit @algae, edit @dice)
+  }
+
+  @grazers[index].gut = diner.gut
 }
