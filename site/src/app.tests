@@ -35,3 +35,24 @@ test "the copepods glow in a layer, with darker water above and below" {
   expect layer.g > color_near(tab, 0.05, y_at(190)).g + 40
   expect layer.g > color_near(tab, 0.05, y_at(500)).g + 40
 }
+
+// The colors down an upright line.
+fn colors_down(tab: BrowserTab, x: F64, from_y: F64, to_y: F64) -> List<TestColor> {
+  rows = ((to_y - from_y) * height).to_int_clamped(0, 1000)
+  List.filled_by(rows, row => tab.color_at(css("canvas"), x * width, from_y * height + F64(row)))
+}
+
+test "amber pellets fall below the animals, and none above them" {
+  set_time_limit(120s)
+  tab = open_ocean()
+  expect colors_down(tab, 0.05, y_at(380), y_at(450)).any(color => color.r > 35)
+  expect colors_down(tab, 0.05, y_at(150), y_at(210)).all(color => color.r < 25)
+}
+
+test "the seabed has pale bands between its dark ones" {
+  set_time_limit(120s)
+  mud = colors_down(open_ocean(), 0.5, 0.82, 0.97)
+  pale = mud.find_where(color => color.g > 120) else panic("there's no pale band")
+  expect mud[..pale].count(color => color.g < 70) > 8
+  expect mud[pale..].count(color => color.g < 70) > 8
+}

@@ -5,19 +5,35 @@ import shading { Camera2d, Vec2, transparent, vec2 }
 import ../world { World }
 import ./film
 import ./scene { Scene }
+import ./sediment { Sediment }
+import ./snow { Snow }
 import ./swarm { Swarm }
 import ./water { Water }
 
-// All that stays on the GPU between frames, which can be made again from the world.
-pub type Painter { sea: Water, animals: Swarm }
+// All that stays on the GPU between frames, which is a copy of the ocean as it was at `minute`.
+pub type Painter { minute: Size? = none, sea: Water, animals: Swarm, pellets: Snow, mud: Sediment }
 
 pub fn Painter.new(shown: World) -> Painter {
-  Painter { sea: Water(), animals: Swarm(shown.ocean) }
+  Painter {
+    sea: Water(),
+    animals: Swarm(shown.ocean),
+    pellets: Snow(shown.ocean.pellets),
+    mud: Sediment(),
+  }
+}
+
+fn Painter.catch_up(edit self, shown: World) {
+  @sea.relight(shown.sky.lighting())
+  if @minute == shown.ocean.minute { return }
+  @minute = shown.ocean.minute
+  @sea.restock(shown.ocean.algae)
+  @animals.catch_up(shown.ocean)
+  @pellets = Snow(shown.ocean.pellets)
+  @mud.catch_up(shown.ocean)
 }
 
 pub fn Painter.paint(edit self, canvas: HTMLCanvasElement, shown: World) {
-  @sea.catch_up(shown.sky.lighting(), shown.ocean.algae)
-  @animals.catch_up(shown.ocean)
+  @catch_up(shown)
 
   var frame = Frame(canvas)
   pixel = 1 / F32(frame.height)
@@ -32,5 +48,7 @@ pub fn Painter.paint(edit self, canvas: HTMLCanvasElement, shown: World) {
 
 fn Painter.draw_sea(self, edit pass: RenderPass, shown: World, now: Scene) {
   @sea.draw(edit pass, now)
+  @pellets.draw(edit pass, F32(shown.part_minute), now)
   @animals.draw(edit pass, shown.ocean, F32(shown.part_minute), now)
+  @mud.draw(edit pass, now)
 }

@@ -16,8 +16,11 @@ pub fn Water.new() -> Water {
   }
 }
 
-pub fn Water.catch_up(edit self, lighting: Lighting, food: Algae) {
+pub fn Water.relight(edit self, lighting: Lighting) {
   @surface_light.cells = gpu.Buffer.of(lighting.map(level => F32(level)))
+}
+
+pub fn Water.restock(edit self, food: Algae) {
   @richness.cells = gpu.Buffer.of(food.cells.map(stock => F32(stock) / algae.richest))
 }
 
@@ -57,7 +60,7 @@ pub fn color_of_light(light: F32) -> Rgb {
 }
 
 fn green_of_light(light: F32) -> Rgb {
-  rgb(0.2, 0.85, 0.24) * (0.045 + exp(min(light - sunlight, 0) / 1150))
+  rgb(0.09, 0.9, 0.33) * (0.045 + exp(min(light - sunlight, 0) / 1150))
 }
 
 // How much the waves focus or spread the light here, in beams that fan out from the sun or the

@@ -1,0 +1,41 @@
+// Where each band lies in the picture. The floor stays put, and each band presses the older ones
+// down by its own thickness.
+import shading { Rgb, rgb, smoothstep }
+import ../rules/seabed { Layer, Seabed }
+import ../rules/units { Column, column_count }
+
+// Older bands than these have sunk out of sight.
+pub const shown_bands = 48
+
+const height_of_a_unit: F32 = 0.000006
+
+// Neighboring columns are blended, since pellets land at random and would make the edges ragged.
+pub fn height_of(layer: Layer, column: Column) -> F32 {
+  var blend: F32 = 0
+  for away in -3..=3 {
+    blend += F32(layer[(column + away).floor_mod(column_count)]) * F32(4 - away.abs())
+  }
+
+  blend / 16 * height_of_a_unit
+}
+
+// One band in one column.
+pub data Stratum { height: F32, light: F32 }
+pub Stratum is vector
+
+// A row for each band that's shown, with the newest first.
+pub fn buried(bed: Seabed) -> List<Stratum> {
+  List.filled_by(shown_bands * column_count, cell => {
+    (age, column) = (cell / column_count, cell % column_count)
+    band = bed.bands.get(bed.bands.size - 1 - age) else return Stratum { height: 0, light: 0 }
+    Stratum { height: height_of(band.thickness, column), light: F32(band.lighting[column]) }
+  })
+}
+
+// A dark night leaves mud that's rich and dark, and a bright one leaves little but pale chalk.
+pub fn color_of_night(light: F32) -> Rgb {
+  rgb(0.012, 0.012, 0.028)
+    .mix(rgb(0.05, 0.04, 0.075), smoothstep(600, 1500, light))
+    .mix(rgb(0.27, 0.11, 0.07), smoothstep(1450, 2200, light))
+    .mix(rgb(0.66, 0.58, 0.45), smoothstep(2100, 2800, light))
+}
