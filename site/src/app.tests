@@ -56,3 +56,37 @@ test "the seabed has pale bands between its dark ones" {
   expect mud[..pale].count(color => color.g < 70) > 8
   expect mud[pale..].count(color => color.g < 70) > 8
 }
+
+fn brightness(color: TestColor) -> Int { color.r + color.g + color.b }
+
+// Lets time pass unseen, which is much quicker.
+fn skip(tab: BrowserTab, time: Duration) {
+  tab.set_gpu_drawing(false)
+  wait(time)
+  tab.set_gpu_drawing(true)
+  wait(200ms)
+}
+
+test "the first screen has a low sun on the right, and green algae under the surface" {
+  set_time_limit(120s)
+  tab = open_ocean()
+  expect color_near(tab, 0.937, 0.192).g > 240 and color_near(tab, 0.85, 0.192).g < 220
+
+  // The algae hang in wisps, with blue water between them.
+  expect colors_down(tab, 0.3, y_at(25), y_at(60))
+    .any(color => color.g > max(color.b + 20, color.r + 60))
+}
+
+test "at night the moon, the clouds, the ship and its lamp show against the dark" {
+  set_time_limit(120s)
+  tab = open_ocean()
+  skip(tab, 10s)
+  night = brightness(color_near(tab, 0.8, 0.12))
+  expect night < 200
+  expect brightness(color_near(tab, 0.425, 0.04)) > 550
+  expect brightness(color_near(tab, 0.32, 0.11)) > night + 60
+
+  hull = color_near(tab, 0.652, 0.203)
+  expect hull.r > hull.b + 30
+  expect color_near(tab, 0.675, y_at(30)).r > color_near(tab, 0.9, y_at(10)).r + 80
+}

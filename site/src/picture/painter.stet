@@ -3,9 +3,12 @@ import browser
 import graphics { Frame, RenderPass }
 import shading { Camera2d, Vec2, transparent, vec2 }
 import ../world { World }
+import ./clouds
 import ./film
+import ./heavens
 import ./scene { Scene }
 import ./sediment { Sediment }
+import ./ship
 import ./snow { Snow }
 import ./swarm { Swarm }
 import ./water { Water }
@@ -40,14 +43,18 @@ pub fn Painter.paint(edit self, canvas: HTMLCanvasElement, shown: World) {
   now = Scene(shown.sky, shown.seconds(), F32(frame.width) * pixel, pixel)
   light = frame.render_to_texture(frame.width, frame.height, transparent, (edit pass) => {
     pass.camera = Camera2d { top_left: Vec2.zero(), size: vec2(now.width, 1) }
-    @draw_sea(edit pass, shown, now)
+    @draw_world(edit pass, shown, now)
   })
 
   film.develop(frame, light)
 }
 
-fn Painter.draw_sea(self, edit pass: RenderPass, shown: World, now: Scene) {
+fn Painter.draw_world(self, edit pass: RenderPass, shown: World, now: Scene) {
+  heavens.draw(edit pass, shown.sky, now)
+  clouds.draw(edit pass, shown.sky, now)
   @sea.draw(edit pass, now)
+  ship.draw(edit pass, shown.sky, now)
+  ship.draw_lamplight(edit pass, shown.sky, now)
   @pellets.draw(edit pass, F32(shown.part_minute), now)
   @animals.draw(edit pass, shown.ocean, F32(shown.part_minute), now)
   @mud.draw(edit pass, now)

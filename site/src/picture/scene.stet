@@ -23,14 +23,21 @@ pub fn Scene.new(above: Sky, time: F32, width: F32, pixel: F32) -> Scene {
     width,
     pixel,
     sun_at: point_of(sun, width),
-    moon_at: point_of(moon, width),
+    moon_at: moon_point(above, width),
     daylight: smoothstep(-0.25, 0.55, sun.altitude),
     twilight: smoothstep(0.62, 0.05, (sun.altitude + 0.04).abs()),
     moonlight: above.fullness() * smoothstep(-0.15, 0.3, moon.altitude),
   }
 }
 
-pub fn point_of(bearing: Bearing, width: F32) -> Vec2 {
+// A moon that has set waits on the horizon, so that it can still be picked up.
+pub fn moon_point(above: Sky, width: F32) -> Vec2 {
+  moon = above.moon()
+  edge = if moon.x < 0.5 { 0.5 - sky.orbit_reach } else { 0.5 + sky.orbit_reach }
+  point_of(if moon.altitude > 0 { moon } else { Bearing { x: edge, altitude: 0 } }, width)
+}
+
+fn point_of(bearing: Bearing, width: F32) -> Vec2 {
   vec2(bearing.x * width, y_of_altitude(bearing.altitude))
 }
 

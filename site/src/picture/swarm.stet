@@ -89,7 +89,7 @@ fn eddies(at: Vec2, kind: F32, now: Scene) -> Vec2 {
   fine = sin(bent.y * 120 + 2.8 * sin(bent.x * 41 + time * 1.7) + wide)
   room = smoothstep(0, 0.05, at.y - surface_y)
   margin = smoothstep(0, 0.05, min(at.x, now.width - at.x))
-  vec2((wide * 0.011 + fine * 0.003) * margin, (swell.y * 0.006 + fine * 0.0045) * room)
+  vec2((wide * 0.008) * margin, (swell.y * 0.006 + fine * 0.0045) * room)
 }
 
 pub const meal_color = rgb(1, 0.55, 0.07)

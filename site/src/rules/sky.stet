@@ -44,7 +44,7 @@ pub data Sky {
 pub data Bearing { x: F32, altitude: F32 }
 
 // The sun and the moon rise and set this far from the middle.
-const orbit_reach = 0.44
+pub const orbit_reach: F32 = 0.44
 
 fn bearing_at(turn: F32) -> Bearing {
   Bearing { x: 0.5 - orbit_reach * sin(turn * tau), altitude: -cos(turn * tau) }
@@ -64,9 +64,10 @@ pub fn Sky.move_moon(edit self, to: Bearing) {
   @phase = fract(@time_of_day - turn)
 }
 
-// Higher clouds are in a faster wind.
+// The ship steams slowly into the wind, which is faster higher up.
 pub fn Sky.drift(edit self, minutes: F32) {
   @phase = fract(@phase + minutes / F32(nights_in_month * day))
+  @ship_x = fract(@ship_x - minutes * 0.0001)
   for edit cloud in @clouds { cloud.x = fract(cloud.x + minutes * cloud.altitude * 0.0002) }
 }
 
