@@ -1,46 +1,9 @@
-// The page, which moves the world on and draws it at each frame.
-import browser
-import gpu
-import graphics
-import ./picture/painter { Painter }
-import ./world { World }
-
-var screen: HTMLCanvasElement? = none
-var has_gpu: Bool? = none
-
-// A browser may take its GPU away, as after a long sleep, and then have none for a while.
-task find_gpu {
-  loop {
-    @has_gpu = await gpu.start()
-    if @has_gpu == true {
-      await gpu.lost()
-      @has_gpu = none
-    }
-
-    await sleep(2s)
-  }
-}
-
-task play {
-  run while @has_gpu == true and @screen is some(canvas)
-
-  var world = World(1)
-  var painter = Painter(world)
-  var last_frame = await Window.next_frame()
-  loop {
-    now = await Window.next_frame()
-
-    // A hidden tab gets no frames, so the gap is limited.
-    world.advance(min(now - last_frame, 100.0) / 1000.0)
-    last_frame = now
-    graphics.resize_to_display(canvas)
-    painter.paint(canvas, world)
-  }
-}
+// The page.
+import ./stage { Picture }
 
 view Page() {
   <main>
-    <canvas role="img" aria-label="A slice of ocean" on.mount={@screen = element}></canvas>
-    if @has_gpu == false { <p>"This page needs WebGPU."</p> }
+    <Picture/>
+    if stage.has_gpu == false { <p>"This page needs WebGPU."</p> }
   </main>
 }

@@ -90,3 +90,38 @@ test "at night the moon, the clouds, the ship and its lamp show against the dark
   expect hull.r > hull.b + 30
   expect color_near(tab, 0.675, y_at(30)).r > color_near(tab, 0.9, y_at(10)).r + 80
 }
+
+fn drag(tab: BrowserTab, from: (F64, F64), to: (F64, F64)) {
+  tab.point_at(css("canvas"), from.0 * width, from.1 * height)
+  tab.pointer_down()
+  tab.point_at(css("canvas"), to.0 * width, to.1 * height)
+  tab.pointer_up()
+}
+
+fn has_animals(tab: BrowserTab, x: F64, meters: Int) -> Bool {
+  brightness(color_near(tab, x, y_at(meters))) > 300
+}
+
+test "dragging the lamp dents the layer, and dragging a cloud lifts it" {
+  set_time_limit(120s)
+  tab = open_ocean()
+  skip(tab, 9s)
+  expect not has_animals(tab, 0.1, 170) and not has_animals(tab, 0.9, 25)
+
+  drag(tab, (0.677, 0.2), (0.1, 0.2))
+  drag(tab, (0.32, 0.13), (0.9, 0.13))
+  skip(tab, 3s)
+  expect has_animals(tab, 0.1, 170) and has_animals(tab, 0.9, 25)
+}
+
+test "the world goes on where it left off after the GPU is lost" {
+  set_time_limit(120s)
+  tab = open_ocean()
+  unlit = color_near(tab, 0.2, y_at(15))
+  drag(tab, (0.7, 0.2), (0.2, 0.2))
+  wait(200ms)
+  tab.lose_gpu(missing_for: 1s)
+  wait(2400ms)
+  expect color_near(tab, 0.2, y_at(15)).r > unlit.r + 50
+  expect has_animals(tab, 0.05, 275)
+}

@@ -8,11 +8,7 @@ import ./rules/units { day }
 const minutes_per_second = 24.0
 
 // `part_minute` is how far time has run past the ocean's last step, from 0.0 to 1.0.
-pub type World {
-  pub readonly ocean: Ocean,
-  pub readonly sky: Sky,
-  pub readonly part_minute: F64 = 0.0,
-}
+pub type World { pub readonly ocean: Ocean, pub sky: Sky, pub readonly part_minute: F64 = 0.0 }
 
 pub fn World.new(seed: u32, population: Size = 100_000) -> World {
   World { ocean: opening.first_ocean(seed, population), sky: opening.first_sky() }

@@ -1,0 +1,91 @@
+// The canvas, and the loop that moves the world on and draws it at each frame.
+import browser
+import gpu
+import graphics
+import shading { vec2 }
+import ./hand { Spot }
+import ./picture/painter { Painter }
+import ./session { Request, Session }
+import ./world { World }
+
+var screen: HTMLCanvasElement? = none
+pub var has_gpu: Bool? = none
+var requests: List<Request> = []
+
+// The session belongs to `play`, which carries a request out at the next frame.
+pub fn ask(request: Request) {
+  if @has_gpu == true { @requests.push(request) }
+}
+
+// A browser may take its GPU away, as after a long sleep, and then have none for a while.
+task find_gpu {
+  loop {
+    @has_gpu = await gpu.start()
+    if @has_gpu == true {
+      await gpu.lost()
+      @has_gpu = none
+    }
+
+    await sleep(2s)
+  }
+}
+
+task play {
+  run while @screen is some(canvas)
+
+  var current = Session(World(1))
+  var artist: Painter? = none
+  var last_frame = await Window.next_frame()
+  loop {
+    now = await Window.next_frame()
+
+    // A hidden tab gets no frames, so the gap is limited.
+    seconds = min(now - replace(edit last_frame, now), 100.0) / 1000.0
+    if @has_gpu != true {
+      artist = none
+      continue
+    }
+
+    for request in replace(edit @requests, []) { current.obey(request) }
+    current.advance(seconds)
+
+    graphics.resize_to_display(canvas, most_pixels: 2_500_000)
+    if artist is none { artist = Painter(current.world) }
+    if edit artist is some(ready) { ready.paint(canvas, current.world) }
+  }
+}
+
+fn spot_of(event: PointerEvent) -> Spot {
+  height = max(event.height, 1.0)
+  Spot {
+    at: vec2(F32(event.x / height), F32(event.y / height)),
+    width: F32(max(event.width, 1.0) / height),
+  }
+}
+
+pub view Picture() {
+  // While one finger is down, any others are ignored.
+  var pressing: Int? = none
+
+  fn press(event: PointerEvent) {
+    if event.button != 0 or (@pressing is some(id) and id != event.id) { return }
+    @pressing = event.id
+    ask(:press(spot_of(event)))
+  }
+
+  fn let_go(event: PointerEvent, request: Request) {
+    if @pressing != event.id { return }
+    @pressing = none
+    ask(request)
+  }
+
+  <canvas
+    role="img"
+    aria-label="A slice of ocean, 600 meters deep. A glowing layer of plankton rises at night and sinks by day, over a banded seabed."
+    on.mount={@screen = element}
+    on.pointerdown={press(event)}
+    on.pointermove={if @pressing is none or @pressing == event.id { ask(:move_to(spot_of(event))) }}
+    on.pointerup={let_go(event, :release)}
+    on.pointercancel={let_go(event, :withdraw)}
+  ></canvas>
+}
