@@ -1,9 +1,34 @@
-// The page.
+// The page: the ocean, and a panel beside it.
+import widgets/tooltips { Tooltips }
+import ./panel/controls { SkyControls, Timepiece }
+import ./panel/ledger { Ledger }
 import ./stage { Picture }
 
 view Page() {
-  <main>
-    <Picture/>
-    if stage.has_gpu == false { <p>"This page needs WebGPU."</p> }
+  <main class="dark">
+    <div class="stage">
+      <Picture/>
+      if stage.has_gpu == false {
+        <p class="no-gpu" role="alert">
+          "The ocean is drawn by WebGPU, which this browser isn't offering."
+        </p>
+      }
+    </div>
+    <aside>
+      <hgroup>
+        <h1>"The Nightly Ascent"</h1>
+        <p>
+          "100,000 grazers weigh their hunger against being seen. "
+          <b>"Drag the moon, a cloud or the ship,"</b>
+          " and watch them answer."
+        </p>
+      </hgroup>
+      if stage.status is some(status) {
+        <Timepiece minute={status.minute} pace={status.pace} above={status.sky}/>
+        <SkyControls above={status.sky}/>
+        <Ledger carbon={status.carbon}/>
+      }
+    </aside>
+    <Tooltips/>
   </main>
 }

@@ -9,7 +9,7 @@ const height = 400.0
 fn open_ocean() -> BrowserTab {
   tab = open_blank_tab()
   tab.add_gpu()
-  tab.resize(500, 400)
+  tab.resize(500, 500)  // The canvas takes four fifths of a narrow window's height.
   tab.set_frame_rate(10)
   tab.visit("/")
   wait(300ms)
@@ -124,4 +124,69 @@ test "the world goes on where it left off after the GPU is lost" {
   wait(2400ms)
   expect color_near(tab, 0.2, y_at(15)).r > unlit.r + 50
   expect has_animals(tab, 0.05, 275)
+}
+
+fn figure(text: Str) -> Int {
+  text.replace(",", "").to_int() else panic("{text} isn't a number")
+}
+
+fn carbon_shown(tab: BrowserTab) -> List<Int> {
+  tab.texts(css(".ledger .units")).map(text => figure(text))
+}
+
+test "the ledger's five pools add up to its total, while the animals eat the algae" {
+  set_time_limit(120s)
+  tab = open_ocean()
+  expect tab.texts(css(".ledger dt")) == ["Air", "Algae", "Animals", "Pellets", "Sediment", "Total"]
+  at_dusk = carbon_shown(tab)
+  skip(tab, 9s)
+  at_night = carbon_shown(tab)
+
+  for pools in [at_dusk, at_night] {
+    expect pools[..5].sum() == pools[5] == 1_000_000_000
+    expect pools[0] > pools[4] > pools[1] > pools[2] > pools[3] > 0
+  }
+
+  expect at_night[1] < at_dusk[1] and at_night[2] > at_dusk[2]
+}
+
+test "the clock can be paused, and run fast" {
+  set_time_limit(120s)
+  tab = open_ocean()
+  tab.set_gpu_drawing(false)
+  tab.click("Pause")
+  wait(2s)
+  expect tab.texts(css(".clock")) == ["Day 1, 17:30"]
+  expect tab.has_text(css(".caption"), "the ascent begins")
+
+  tab.click("Fast forward")
+  wait(2s)
+  expect tab.texts(css(".clock")) == ["Day 1, 20:40"]
+  expect tab.has_text(css(".caption"), "Moonlight holds them back")
+}
+
+test "the controls change the sky" {
+  set_time_limit(120s)
+  tab = open_ocean()
+  expect tab.texts(css(".controls > span")) == ["Waxing gibbous", "2 clouds"]
+  (moon, beam) = (color_near(tab, 0.108, 0.137), color_near(tab, 0.7, y_at(15)))
+
+  tab.type("Moon", "75")
+  tab.type("Clouds", "1")
+  tab.click("Lamp")
+  wait(200ms)
+  expect tab.texts(css(".controls > span")) == ["Last quarter", "1 cloud"]
+  expect not tab.is_checked("Lamp")
+  expect color_near(tab, 0.108, 0.137).g < moon.g - 50
+  expect color_near(tab, 0.7, y_at(15)).r < beam.r - 50
+
+  tab.type("Ship", "20")
+  wait(200ms)
+  hull = color_near(tab, 0.18, 0.205)
+  expect hull.r > hull.b + 50
+}
+
+test "a browser with no GPU is told why there's no ocean" {
+  tab = test_tabs.open_tab("/")
+  expect tab.has_text(css("[role=alert]"), "WebGPU")
 }

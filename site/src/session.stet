@@ -1,12 +1,36 @@
 // The world, and what the viewer is doing to it.
 import ./hand { Hand, Spot }
+import ./rules/census { Census }
+import ./rules/sky { CloudCount, Sky }
 import ./world { World }
 
-pub type Request = press(Spot) | move_to(Spot) | release | withdraw
+pub table Pace | label: Str     | speed: F64 {
+  paused       | "Pause"        | 0.0
+  normal       | "Play"         | 1.0
+  fast         | "Fast forward" | 4.0
+}
 
-pub type Session { pub readonly world: World, pub readonly hand: Hand = Hand() }
+pub type Request =
+  | press(Spot)
+  | move_to(Spot)
+  | release
+  | withdraw
+  | set_pace(Pace)
+  | set_phase(F32)
+  | set_cloud_count(CloudCount)
+  | move_ship(F32)
+  | set_lamp(Bool)
 
-pub fn Session.new(take start: World) -> Session { Session { world: start } }
+pub type Session {
+  pub readonly world: World,
+  hand: Hand = Hand(),
+  pace: Pace = :normal,
+  carbon: Census,
+}
+
+pub fn Session.new(take start: World) -> Session {
+  Session { carbon: Census.of(start.ocean), world: start }
+}
 
 pub fn Session.obey(edit self, request: Request) {
   match request {
@@ -14,10 +38,43 @@ pub fn Session.obey(edit self, request: Request) {
     :move_to(spot) => @hand.move_to(spot)
     :release => @hand.release(edit @world.sky)
     :withdraw => @hand = Hand()
+    :set_pace(pace) => @pace = pace
+    :set_phase(phase) => @world.sky.phase = phase
+    :set_cloud_count(count) => @world.sky.cloud_count = count
+    :move_ship(x) => @world.sky.ship_x = x
+    :set_lamp(is_lit) => @world.sky.is_lamp_lit = is_lit
   }
 }
 
+// A census visits every animal, so it's only taken as often as its figures can be read.
+const minutes_per_census = 6
+
 pub fn Session.advance(edit self, seconds: F64) {
-  @world.advance(seconds)
+  before = @world.ocean.minute
+  @world.advance(seconds * @pace.speed)
   @hand.carry(edit @world.sky)
+  if @world.ocean.minute / minutes_per_census > before / minutes_per_census {
+    @carbon = Census.of(@world.ocean)
+  }
+}
+
+// All that the page shows outside the canvas.
+pub data Status { minute: Size, pace: Pace, sky: Sky, carbon: Census, cursor: Cursor }
+
+pub type Cursor = plain | grab | grabbing
+
+pub fn Session.status(self) -> Status {
+  Status {
+    minute: @world.ocean.minute,
+    pace: @pace,
+    sky: @world.sky,
+    carbon: @carbon,
+    cursor: @cursor(),
+  }
+}
+
+fn Session.cursor(self) -> Cursor {
+  if @hand.is_holding() { return :grabbing }
+  spot = @hand.spot else return :plain
+  if spot.handle(@world.sky) is none { :plain } else { :grab }
 }

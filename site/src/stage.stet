@@ -5,11 +5,12 @@ import graphics
 import shading { vec2 }
 import ./hand { Spot }
 import ./picture/painter { Painter }
-import ./session { Request, Session }
+import ./session { Request, Session, Status }
 import ./world { World }
 
 var screen: HTMLCanvasElement? = none
 pub var has_gpu: Bool? = none
+pub var status: Status? = none
 var requests: List<Request> = []
 
 // The session belongs to `play`, which carries a request out at the next frame.
@@ -48,6 +49,7 @@ task play {
 
     for request in replace(edit @requests, []) { current.obey(request) }
     current.advance(seconds)
+    @status = current.status()
 
     graphics.resize_to_display(canvas, most_pixels: 2_500_000)
     if artist is none { artist = Painter(current.world) }
@@ -80,6 +82,7 @@ pub view Picture() {
   }
 
   <canvas
+    class="cursor-{(@status?.cursor else :plain).name}"
     role="img"
     aria-label="A slice of ocean, 600 meters deep. A glowing layer of plankton rises at night and sinks by day, over a banded seabed."
     on.mount={@screen = element}

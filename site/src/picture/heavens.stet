@@ -61,8 +61,8 @@ fn moon(at: Vec2, phase: F32, now: Scene) -> Rgb {
   face = (at - now.moon_at) / moon_radius
   bulge = saturate(1 - face.length_squared()).sqrt()
   lit = smoothstep(-0.04, 0.16, face.x * sin(phase * tau) - bulge * cos(phase * tau))
-  seas = smoothstep(0.62, 0.4, billow(face * 2.1 + 4.2))
-  rgb(1.5, 1.42, 1.1) * (lit * (1 - seas * 0.72)) + rgb(0.012, 0.016, 0.03)
+  seas = smoothstep(0.6, 0.25, billow(face * 2.1 + 4.2))
+  rgb(1.9, 1.7, 1.05) * (lit * (1 - seas * 0.62)) + rgb(0.012, 0.016, 0.03)
 }
 
 // A dashed ring stands in for a moon that has set.

@@ -1,0 +1,79 @@
+// The clock, and the controls for time and the sky.
+import icons { Icon }
+import ../rules/sky { CloudCount, Sky, most_clouds }
+import ../session { Pace }
+import ../stage { ask }
+import ./words
+
+pub view Timepiece(minute: Size, pace: Pace, above: Sky) {
+  <section aria-label="Time">
+    <header>
+      <h2 class="clock">{words.clock(minute)}</h2>
+      <div class="segmented" role="group" aria-label="Speed">
+        for choice in Pace.all {
+          <button
+            class="icon small"
+            aria-label={choice.label}
+            data-tip={choice.label}
+            aria-pressed={choice == pace}
+            on.click={ask(:set_pace(choice))}
+          >
+            match choice {
+              :paused => <Icon name={icons.pause}/>
+              :normal => <Icon name={icons.play}/>
+              :fast => <Icon name={icons.fast_forward}/>
+            }
+          </button>
+        }
+      </div>
+    </header>
+    <p class="caption">{words.caption(above)}</p>
+  </section>
+}
+
+fn percent(share: F32) -> Int { (share * 100).round().to_int_clamped(0, 99) }
+
+pub view SkyControls(above: Sky) {
+  <section class="controls" aria-label="Sky">
+    <label for="moon">"Moon"</label>
+    <input
+      id="moon"
+      type="range"
+      min="0"
+      max="99"
+      value={percent(above.phase)}
+      on.input={ask(:set_phase(F32(value) / 100))}
+    />
+    <span>{words.phase_name(above.phase)}</span>
+
+    <label for="clouds">"Clouds"</label>
+    <input
+      id="clouds"
+      type="range"
+      min="0"
+      max={most_clouds}
+      value={above.cloud_count}
+      on.input={ask(:set_cloud_count(value))}
+    />
+    <span>{above.cloud_count.with_noun("cloud", "clouds")}</span>
+
+    <label for="ship">"Ship"</label>
+    <input
+      id="ship"
+      type="range"
+      min="0"
+      max="99"
+      value={percent(above.ship_x)}
+      on.input={ask(:move_ship(F32(value) / 100))}
+    />
+    <label>
+      <input
+        type="checkbox"
+        role="switch"
+        checked={above.is_lamp_lit}
+        on.change={ask(:set_lamp(checked))}
+      />
+      "Lamp"
+    </label>
+  </section>
+}

@@ -1,0 +1,42 @@
+// How the panel describes the sky.
+import ../rules/sky { Sky }
+import ../rules/units { day, hour }
+
+// The clock moves ten minutes at a time, since single minutes go by too fast to read.
+pub fn clock(minute: Size) -> Text {
+  "Day {minute / day + 1}, {(minute % day / hour).zero_pad(2)}:{minute % hour / 10}0"
+}
+
+const phase_names: [Str; 8] = [
+  "New moon",
+  "Waxing crescent",
+  "First quarter",
+  "Waxing gibbous",
+  "Full moon",
+  "Waning gibbous",
+  "Last quarter",
+  "Waning crescent",
+]
+
+pub fn phase_name(phase: F32) -> Text { phase_names[(phase * 8 + 0.5).to_int_clamped(0, 8) % 8] }
+
+pub fn caption(above: Sky) -> Text {
+  sun = above.sun().altitude
+  if sun > 0.25 {
+    return "By day they hide in the deep, and last night's meal sinks on as pellets."
+  }
+
+  if sun > -0.5 and above.time_of_day < 0.5 {
+    return "Dawn is coming. They dive before they're seen, and take their carbon down."
+  }
+
+  if sun > -0.5 {
+    return "The light is fading, and the ascent begins. The hungriest lead the way."
+  }
+
+  if above.moon().altitude > 0.15 and above.fullness() > 0.3 {
+    return "Moonlight holds them back from the algae. A cloud would give them cover."
+  }
+
+  "It's a dark night, and safe to feed. They turn gold as they fill up."
+}
