@@ -29,6 +29,20 @@ aside .caption { min-height: 2lh; color: #ffe2a6; }
 .controls input[type="range"] { width: 100%; }
 .controls span { color: var(--faint); white-space: nowrap; }
 
+.kind-copepod { --kind: #4fd8f2; }
+.kind-sea_butterfly { --kind: #ad94ff; }
+.kind-krill { --kind: #ff6f94; }
+.kinds { display: flex; gap: 0.35rem; margin-top: 0.45rem; }
+.kinds button { flex: auto; background: none; border-color: var(--rule); }
+.kinds button[aria-pressed="true"] { border-color: var(--kind); background: var(--rule); }
+.kinds button::before { content: ""; width: 0.55rem; height: 0.55rem; border-radius: 50%; background: var(--kind); }
+aside .verdict { min-height: 3lh; }
+.verdict b { white-space: nowrap; }
+.track { display: block; width: 100%; margin-top: 0.3rem; border-radius: 0.3rem; background: #0d1530; fill: var(--kind); }
+.track rect { fill: #16355c; shape-rendering: crispEdges; }
+.track .meal { fill: #ffc95c; }
+.track text { fill: var(--faint); font-size: 5px; text-anchor: end; }
+
 .ledger { display: block; margin: 0.35rem 0 0; }
 .ledger div { display: grid; grid-template-columns: 4.6rem 1fr 7.6rem; align-items: center; }
 .ledger dd { margin: 0; }

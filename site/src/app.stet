@@ -1,6 +1,7 @@
 // The page: the ocean, and a panel beside it.
 import widgets/tooltips { Tooltips }
 import ./panel/controls { SkyControls, Timepiece }
+import ./panel/field_notes { FieldNotes }
 import ./panel/ledger { Ledger }
 import ./stage { Picture }
 
@@ -26,6 +27,7 @@ view Page() {
       if stage.status is some(status) {
         <Timepiece minute={status.minute} pace={status.pace} above={status.sky}/>
         <SkyControls above={status.sky}/>
+        <FieldNotes followed={status.followed}/>
         <Ledger carbon={status.carbon}/>
       }
     </aside>

@@ -190,3 +190,24 @@ test "a browser with no GPU is told why there's no ocean" {
   tab = test_tabs.open_tab("/")
   expect tab.has_text(css("[role=alert]"), "WebGPU")
 }
+
+test "a tap in the water follows the nearest animal, and its button lets it go" {
+  set_time_limit(120s)
+  tab = open_ocean()
+  chosen = css(".kinds [aria-pressed=true]")
+  expect tab.texts(chosen) == ["Copepod"]
+
+  // Krill are the easiest to see, so they stay deepest, and the deepest of them are well fed.
+  drag(tab, (0.1, 0.78), (0.1, 0.78))
+  wait(200ms)
+  expect tab.texts(chosen) == ["Krill"]
+  [gut, goal, if_starving, if_full] = tab.texts(css(".verdict b"))
+      .map(text => figure(text.cut(' ').0))
+    else panic("a figure is missing")
+  expect 4 < gut < 16
+  expect 300 < if_starving < goal < if_full < 450
+
+  tab.click("Krill")
+  wait(200ms)
+  expect tab.texts(chosen) == [] and tab.is_visible("Choose a kind, or tap the water.")
+}

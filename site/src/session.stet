@@ -1,7 +1,10 @@
 // The world, and what the viewer is doing to it.
 import ./hand { Hand, Spot }
+import ./picture/layout { ground_y, surface_y }
 import ./rules/census { Census }
+import ./rules/grazer { Kind }
 import ./rules/sky { CloudCount, Sky }
+import ./tag { Profile, Tag }
 import ./world { World }
 
 pub table Pace | label: Str     | speed: F64 {
@@ -20,21 +23,24 @@ pub type Request =
   | set_cloud_count(CloudCount)
   | move_ship(F32)
   | set_lamp(Bool)
+  | tag(Kind)
+  | untag
 
 pub type Session {
   pub readonly world: World,
+  pub readonly followed: Tag?,
   hand: Hand = Hand(),
   pace: Pace = :normal,
   carbon: Census,
 }
 
 pub fn Session.new(take start: World) -> Session {
-  Session { carbon: Census.of(start.ocean), world: start }
+  Session { followed: Tag.any(:copepod, start.ocean), carbon: Census.of(start.ocean), world: start }
 }
 
 pub fn Session.obey(edit self, request: Request) {
   match request {
-    :press(spot) => @hand.press(spot, @world.sky)
+    :press(spot) => @press(spot)
     :move_to(spot) => @hand.move_to(spot)
     :release => @hand.release(edit @world.sky)
     :withdraw => @hand = Hand()
@@ -43,6 +49,15 @@ pub fn Session.obey(edit self, request: Request) {
     :set_cloud_count(count) => @world.sky.cloud_count = count
     :move_ship(x) => @world.sky.ship_x = x
     :set_lamp(is_lit) => @world.sky.is_lamp_lit = is_lit
+    :tag(kind) => @followed = Tag.any(kind, @world.ocean)
+    :untag => @followed = none
+  }
+}
+
+fn Session.press(edit self, spot: Spot) {
+  @hand.press(spot, @world.sky)
+  if not @hand.is_holding() and surface_y < spot.at.y < ground_y(spot.at.x / spot.width) {
+    @followed = Tag.near(spot, @world.ocean)
   }
 }
 
@@ -53,13 +68,21 @@ pub fn Session.advance(edit self, seconds: F64) {
   before = @world.ocean.minute
   @world.advance(seconds * @pace.speed)
   @hand.carry(edit @world.sky)
+  if edit @followed is some(tagged) { tagged.record(@world.ocean) }
   if @world.ocean.minute / minutes_per_census > before / minutes_per_census {
     @carbon = Census.of(@world.ocean)
   }
 }
 
 // All that the page shows outside the canvas.
-pub data Status { minute: Size, pace: Pace, sky: Sky, carbon: Census, cursor: Cursor }
+pub data Status {
+  minute: Size,
+  pace: Pace,
+  sky: Sky,
+  carbon: Census,
+  followed: Profile?,
+  cursor: Cursor,
+}
 
 pub type Cursor = plain | grab | grabbing
 
@@ -69,6 +92,7 @@ pub fn Session.status(self) -> Status {
     pace: @pace,
     sky: @world.sky,
     carbon: @carbon,
+    followed: @followed.map(tagged => tagged.profile(@world.ocean, @world.sky.lighting())),
     cursor: @cursor(),
   }
 }

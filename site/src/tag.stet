@@ -1,0 +1,73 @@
+// A tag on one animal, which records how deep it swims.
+import shading { vec2 }
+import ./hand { Spot }
+import ./picture/layout { y_of_depth }
+import ./rules/grazer { Grazer, Gut, Kind, full }
+import ./rules/ocean { Ocean }
+import ./rules/units { Depth, Lighting, day, slice_width }
+
+const minutes_per_fix = 20
+pub const longest_track = 2 * day / minutes_per_fix
+
+pub data Fix { depth: Depth, gut: Gut, is_day: Bool }
+
+// `index` is the animal's place in the ocean's list.
+pub type Tag { pub readonly index: Size, track: List<Fix> = [], next_fix: Size = 0 }
+
+// Tags the animal that's nearest to a spot in the picture.
+pub fn Tag.near(spot: Spot, sea: Ocean) -> Tag? {
+  var nearest: Tag? = none, least = F32.max_value()
+  for index, animal in sea.grazers {
+    at = vec2(F32(animal.at.place) / slice_width * spot.width, y_of_depth(F32(animal.at.depth)))
+    distance = (at - spot.at).length()
+    if distance < least { (nearest, least) = (Tag { index }, distance) }
+  }
+
+  nearest
+}
+
+// Tags an animal of this kind from the middle of the slice.
+pub fn Tag.any(kind: Kind, sea: Ocean) -> Tag? {
+  index = try sea.grazers.find_where(
+    animal => animal.traits.kind == kind
+      and (animal.at.place - slice_width / 2).abs() < slice_width / 8
+  )
+  Tag { index }
+}
+
+pub fn Tag.record(edit self, sea: Ocean) {
+  if sea.minute < @next_fix { return }
+  @next_fix = (sea.minute / minutes_per_fix + 1) * minutes_per_fix
+
+  animal = sea.grazers[@index]
+  @track.push(Fix {
+    depth: animal.at.depth,
+    gut: animal.gut,
+    is_day: day / 4 <= sea.minute % day < day * 3 / 4,
+  })
+
+  if @track.size > longest_track { _ = @track.remove(0) }
+}
+
+// The animal, the depth that it picks, and those that its twins would if they differed only in
+// hunger.
+pub data Profile {
+  animal: Grazer,
+  goal: Depth,
+  starving_goal: Depth,
+  full_goal: Depth,
+  track: List<Fix>,
+}
+
+pub fn Tag.profile(self, sea: Ocean, lighting: Lighting) -> Profile {
+  claim result.starving_goal <= result.goal <= result.full_goal
+
+  animal = sea.grazers[@index]
+  Profile {
+    animal,
+    goal: animal.goal(lighting),
+    starving_goal: Grazer { ..animal, gut: 0 }.goal(lighting),
+    full_goal: Grazer { ..animal, gut: full }.goal(lighting),
+    track: @track,
+  }
+}
