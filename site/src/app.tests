@@ -211,3 +211,17 @@ test "a tap in the water follows the nearest animal, and its button lets it go" 
   wait(200ms)
   expect tab.texts(chosen) == [] and tab.is_visible("Choose a kind, or tap the water.")
 }
+
+test "the lens shows the followed animal with its golden meal, and goes when it's let go" {
+  set_time_limit(120s)
+  tab = open_ocean()
+  drag(tab, (0.1, 0.78), (0.1, 0.78))
+  wait(200ms)
+  krill = colors_down(tab, 0.885, 0.325, 0.365)
+  expect krill.any(color => color.r > 200 and color.g > 170 and color.b < 150)
+  expect krill.any(color => color.r > color.g + 70 and color.b > color.g)
+
+  tab.click("Krill")
+  wait(200ms)
+  expect colors_down(tab, 0.885, 0.325, 0.365).all(color => color.r < color.b)
+}

@@ -53,7 +53,7 @@ task play {
 
     graphics.resize_to_display(canvas, most_pixels: 2_500_000)
     if artist is none { artist = Painter(current.world) }
-    if edit artist is some(ready) { ready.paint(canvas, current.world) }
+    if edit artist is some(ready) { ready.paint(canvas, current.world, current.followed?.index) }
   }
 }
 

@@ -6,6 +6,7 @@ import ../world { World }
 import ./clouds
 import ./film
 import ./heavens
+import ./lens
 import ./scene { Scene }
 import ./sediment { Sediment }
 import ./ship
@@ -35,7 +36,8 @@ fn Painter.catch_up(edit self, shown: World) {
   @mud.catch_up(shown.ocean)
 }
 
-pub fn Painter.paint(edit self, canvas: HTMLCanvasElement, shown: World) {
+// `followed` is the index of the animal to magnify.
+pub fn Painter.paint(edit self, canvas: HTMLCanvasElement, shown: World, followed: Size?) {
   @catch_up(shown)
 
   var frame = Frame(canvas)
@@ -44,6 +46,9 @@ pub fn Painter.paint(edit self, canvas: HTMLCanvasElement, shown: World) {
   light = frame.render_to_texture(frame.width, frame.height, transparent, (edit pass) => {
     pass.camera = Camera2d { top_left: Vec2.zero(), size: vec2(now.width, 1) }
     @draw_world(edit pass, shown, now)
+    if followed is some(index) {
+      lens.draw(edit pass, index, shown.ocean, @sea, F32(shown.part_minute), now)
+    }
   })
 
   film.develop(frame, light)

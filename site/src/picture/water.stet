@@ -41,7 +41,7 @@ pub fn Water.draw(self, edit pass: RenderPass, now: Scene) {
   )
 }
 
-fn Water.color_at(self, at: Vec2, now: Scene) -> Rgb {
+pub fn Water.color_at(self, at: Vec2, now: Scene) -> Rgb {
   light = @light_at(at, now) + shafts(at, now)
   below = max(at.y - now.wave_y(at.x), 0)
   sunset =

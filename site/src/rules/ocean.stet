@@ -51,6 +51,12 @@ pub fn Ocean.bounds_of(self, shift: Shift) -> (Size, Size) {
   (@grazers.size * shift / shift_count, @grazers.size * (shift + 1) / shift_count)
 }
 
+pub fn Ocean.shift_of(self, index: Size) -> Shift {
+  require index < @grazers.size
+
+  ((index + 1) * shift_count - 1) / @grazers.size
+}
+
 // Lets a minute pass under this light.
 pub fn Ocean.step(edit self, lighting: Lighting) {
   // Buried bands keep their order and thickness, and each nightfall adds one.

@@ -43,6 +43,7 @@ test "every animal is in just one shift" (population: u8) {
   for shift in 0..shift_count {
     (first, end) = ocean.bounds_of(shift)
     expect first == next
+    for index in first..end { expect ocean.shift_of(index) == shift }
     next = end
   }
 

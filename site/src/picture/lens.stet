@@ -1,0 +1,125 @@
+// A magnifying glass that follows the tagged animal, and shows it among its neighbors.
+import gpu
+import graphics { RenderPass }
+import shading { Quad, Rgba, Vec2, mix, rgb, sin, smoothstep, vec2, white }
+import ../rules/ocean { Ocean }
+import ./anatomy
+import ./scene { Scene }
+import ./shapes { line }
+import ./swarm { Speck, color_of, meal_color, progress }
+import ./water { Water }
+
+const zoom = 7
+
+// Only one animal in this many is near enough to the plane of focus to be seen.
+const thinning = 28
+
+const brass = rgb(0.9, 0.78, 0.55)
+
+// The glass is at `center`, and shows the water around `focus`.
+data Lens { center: Vec2, radius: F32, focus: Vec2 }
+
+// `blur` is in the portrait's own units.
+data Portrait { speck: Speck, at: Vec2, size: F32, blur: F32, strength: F32 }
+
+fn point_of(index: Size, sea: Ocean, part_minute: F32, now: Scene) -> Vec2 {
+  Speck.of(sea.grazers[index], index).point(progress(sea, sea.shift_of(index), part_minute), now)
+}
+
+// The glass keeps to the water that the animals have left, so it sinks as they rise.
+fn Lens.new(focus: Vec2, now: Scene) -> Lens {
+  radius = min(0.11, now.width * 0.17)
+  y = mix(0.665, 0.345, smoothstep(0, 0.4, now.daylight))
+  Lens { center: vec2(now.width - radius - 0.02, y), radius, focus }
+}
+
+pub fn draw(
+  edit pass: RenderPass,
+  index: Size,
+  sea: Ocean,
+  backdrop: Water,
+  part_minute: F32,
+  now: Scene,
+) {
+  lens = Lens(point_of(index, sea, part_minute, now), now)
+  pass.draw_quads(
+    gpu.Buffer.of([Quad.stroke(lens.focus, lens.center, lens.radius * 1.1)]),
+    :alpha,
+    quad => quad,
+    (pixel, _) => lens.glass_at(pixel.position_2d(), backdrop, now),
+  )
+
+  var portraits = lens.neighbors(index, sea, part_minute, now)
+  speck = Speck.of(sea.grazers[index], index)
+  portraits.push(Portrait {
+    speck,
+    at: lens.center,
+    size: lens.radius * 0.68,
+    blur: 0,
+    strength: 1,
+  })
+
+  pass.draw_quads(
+    gpu.Buffer.of(portraits),
+    :premultiplied,
+    portrait => Quad.rectangle(
+      portrait.at,
+      vec2(2, 2) * portrait.size,
+      sin(now.time * 0.8 + portrait.speck.nearness * 70) * 0.4,
+    ),
+    (pixel, portrait) => portrait.color_at(pixel.uv * 2 - 1, now)
+      * smoothstep(-0.002, -0.012, lens.outside(pixel.position_2d())),
+  )
+}
+
+fn Lens.neighbors(self, tagged: Size, sea: Ocean, part_minute: F32, now: Scene) -> List<Portrait> {
+  var portraits = List<Portrait>()
+  for index in 0..sea.grazers.size by thinning {
+    speck = Speck.of(sea.grazers[index], index)
+    if index == tagged or (speck.from.x * now.width - @focus.x).abs() > 0.06 { continue }
+
+    at = @center + (point_of(index, sea, part_minute, now) - @focus) * zoom
+    size = @radius * (0.12 + speck.nearness * 0.16)
+    if @outside(at) > size { continue }
+    portraits.push(Portrait {
+      speck,
+      at,
+      size,
+      blur: 0.05 * (1 - speck.nearness),
+      strength: 0.12 + speck.nearness * 0.3,
+    })
+  }
+
+  portraits
+}
+
+fn Lens.outside(self, at: Vec2) -> F32 { (at - @center).length() - @radius }
+
+// The magnified water inside a rim, from which a thread leads to a ring round the animal itself.
+fn Lens.glass_at(self, at: Vec2, backdrop: Water, now: Scene) -> Rgba {
+  outside = @outside(at)
+  if outside < 0 {
+    seen = backdrop.color_at(@focus + (at - @center) / zoom, now)
+      * (0.3 + 0.4 * smoothstep(0, -0.05, outside))
+    return seen.mix(brass, now.coverage(-outside - 0.0012)).opaque()
+  }
+
+  past_ring = (at - @focus).length() - @radius / zoom
+  thread = max(line(at, @focus, @center) - 0.0002, -past_ring)
+  rims = now.coverage(min(outside - 0.0006, past_ring.abs() - 0.001))
+  (brass * 2).with_alpha(max(rims, now.coverage(thread) * 0.3))
+}
+
+// The animals are like glass, with bright edges and a gut that swells as it fills.
+fn Portrait.color_at(self, at: Vec2, now: Scene) -> Rgba {
+  parts = anatomy.parts_at(@speck.kind, at, now.time * 6 + @speck.nearness * 90)
+  soft = now.pixel / @size + @blur
+  (body, limbs) = (smoothstep(soft, -soft, parts.body), smoothstep(soft, -soft, parts.limbs))
+  shell = body * (0.12 + smoothstep(-0.06, 0, parts.body) * 1.1 + parts.ribs * 0.35)
+  meal =
+    smoothstep(0.03, -0.03, parts.gut + (1 - @speck.fed) * 0.08) * smoothstep(0, 0.15, @speck.fed)
+  light = color_of(@speck.kind) * max(shell * (1 - meal * 0.7), limbs * (1.3 - body))
+    + meal_color * (meal * 1.8)
+    + white * smoothstep(soft, -soft, parts.eye)
+  light.with_alpha(body * 0.85) * @strength
+}
