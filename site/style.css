@@ -13,6 +13,10 @@ canvas { position: absolute; inset: 0; width: 100%; height: 100%; touch-action: 
 canvas.cursor-grab { cursor: grab; }
 canvas.cursor-grabbing { cursor: grabbing; }
 .no-gpu { position: absolute; inset: 45% 2rem auto; text-align: center; }
+.depth, .band-label { position: absolute; pointer-events: none; white-space: nowrap; }
+.depth { left: 0; translate: 0 -50%; font-size: 0.75rem; color: #e6f0ffcc; padding-right: 0.4rem; border-radius: 0 1rem 1rem 0; background: #080d1c80; }
+.depth::before { content: ""; display: inline-block; width: 0.6rem; margin-right: 0.3rem; border-top: 1px solid; vertical-align: middle; }
+.band-label { margin: 0; padding: 0.3rem 0.6rem; border: 1px solid #e6c78c66; border-radius: 0.4rem; background: #080d1ce6; }
 
 /* The panel */
 
@@ -50,6 +54,11 @@ aside .verdict { min-height: 3lh; }
 .ledger div:last-child { margin-top: 0.2rem; padding-top: 0.2rem; border-top: 1px dashed var(--rule); font-weight: 600; }
 .bar { height: 0.45rem; border-radius: 1rem; background: var(--rule); overflow: hidden; }
 .bar span { display: block; height: 100%; transition: width 0.25s linear; }
+
+.core-log { --card: var(--deep); --background: var(--deep); width: min(21.5rem, 100vw); padding: 1rem; background: var(--deep); }
+.core-log::backdrop { background: none; backdrop-filter: none; }
+.core-log p { margin-block: 0.6rem; }
+.sample { display: inline-block; width: 1.6rem; margin-left: 0.5rem; vertical-align: middle; }
 
 /* On a narrow screen, the panel goes under the ocean. */
 @media (max-width: 46rem) {

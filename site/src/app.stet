@@ -1,7 +1,9 @@
 // The page: the ocean, and a panel beside it.
 import widgets/tooltips { Tooltips }
 import ./panel/controls { SkyControls, Timepiece }
+import ./panel/core_log { CoreLog }
 import ./panel/field_notes { FieldNotes }
+import ./panel/labels { BandLabel, DepthScale }
 import ./panel/ledger { Ledger }
 import ./stage { Picture }
 
@@ -9,6 +11,8 @@ view Page() {
   <main class="dark">
     <div class="stage">
       <Picture/>
+      <DepthScale/>
+      if stage.status?.pointed_at is some((spot, night)) { <BandLabel spot={spot} night={night}/> }
       if stage.has_gpu == false {
         <p class="no-gpu" role="alert">
           "The ocean is drawn by WebGPU, which this browser isn't offering."
@@ -29,6 +33,7 @@ view Page() {
         <SkyControls above={status.sky}/>
         <FieldNotes followed={status.followed}/>
         <Ledger carbon={status.carbon}/>
+        <CoreLog nights={stage.nights}/>
       }
     </aside>
     <Tooltips/>

@@ -3,16 +3,21 @@ import ./picture/layout { y_of_depth }
 
 with test_tabs
 
+const frame = 100ms
 const width = 500.0
 const height = 400.0
 
-fn open_ocean() -> BrowserTab {
+// Drawing in software is slow, so a test that doesn't look at the first screen leaves it undrawn.
+fn open_ocean(is_drawn: Bool = true) -> BrowserTab {
   tab = open_blank_tab()
   tab.add_gpu()
   tab.resize(500, 500)  // The canvas takes four fifths of a narrow window's height.
   tab.set_frame_rate(10)
   tab.visit("/")
-  wait(300ms)
+  tab.set_gpu_drawing(false)
+  wait(200ms)
+  tab.set_gpu_drawing(is_drawn)
+  wait(frame)
   tab
 }
 
@@ -29,7 +34,7 @@ fn color_near(tab: BrowserTab, x: F64, y: F64) -> TestColor {
 fn y_at(meters: Int) -> F64 { F64(y_of_depth(F32(meters * 10))) }
 
 test "the copepods glow in a layer, with darker water above and below" {
-  set_time_limit(120s)
+  set_time_limit(8m)
   tab = open_ocean()
   layer = color_near(tab, 0.05, y_at(280))
   expect layer.g > color_near(tab, 0.05, y_at(190)).g + 40
@@ -43,14 +48,14 @@ fn colors_down(tab: BrowserTab, x: F64, from_y: F64, to_y: F64) -> List<TestColo
 }
 
 test "amber pellets fall below the animals, and none above them" {
-  set_time_limit(120s)
+  set_time_limit(8m)
   tab = open_ocean()
   expect colors_down(tab, 0.05, y_at(380), y_at(450)).any(color => color.r > 35)
   expect colors_down(tab, 0.05, y_at(150), y_at(210)).all(color => color.r < 25)
 }
 
 test "the seabed has pale bands between its dark ones" {
-  set_time_limit(120s)
+  set_time_limit(8m)
   mud = colors_down(open_ocean(), 0.5, 0.82, 0.97)
   pale = mud.find_where(color => color.g > 120) else panic("there's no pale band")
   expect mud[..pale].count(color => color.g < 70) > 8
@@ -62,13 +67,13 @@ fn brightness(color: TestColor) -> Int { color.r + color.g + color.b }
 // Lets time pass unseen, which is much quicker.
 fn skip(tab: BrowserTab, time: Duration) {
   tab.set_gpu_drawing(false)
-  wait(time)
+  wait(time + frame)
   tab.set_gpu_drawing(true)
-  wait(200ms)
+  wait(frame)
 }
 
 test "the first screen has a low sun on the right, and green algae under the surface" {
-  set_time_limit(120s)
+  set_time_limit(8m)
   tab = open_ocean()
   expect color_near(tab, 0.937, 0.192).g > 240 and color_near(tab, 0.85, 0.192).g < 220
 
@@ -78,8 +83,8 @@ test "the first screen has a low sun on the right, and green algae under the sur
 }
 
 test "at night the moon, the clouds, the ship and its lamp show against the dark" {
-  set_time_limit(120s)
-  tab = open_ocean()
+  set_time_limit(8m)
+  tab = open_ocean(is_drawn: false)
   skip(tab, 10s)
   night = brightness(color_near(tab, 0.8, 0.12))
   expect night < 200
@@ -103,8 +108,8 @@ fn has_animals(tab: BrowserTab, x: F64, meters: Int) -> Bool {
 }
 
 test "dragging the lamp dents the layer, and dragging a cloud lifts it" {
-  set_time_limit(120s)
-  tab = open_ocean()
+  set_time_limit(8m)
+  tab = open_ocean(is_drawn: false)
   skip(tab, 9s)
   expect not has_animals(tab, 0.1, 170) and not has_animals(tab, 0.9, 25)
 
@@ -115,13 +120,13 @@ test "dragging the lamp dents the layer, and dragging a cloud lifts it" {
 }
 
 test "the world goes on where it left off after the GPU is lost" {
-  set_time_limit(120s)
+  set_time_limit(8m)
   tab = open_ocean()
   unlit = color_near(tab, 0.2, y_at(15))
   drag(tab, (0.7, 0.2), (0.2, 0.2))
-  wait(200ms)
+  wait(frame)
   tab.lose_gpu(missing_for: 1s)
-  wait(2400ms)
+  skip(tab, 2300ms)
   expect color_near(tab, 0.2, y_at(15)).r > unlit.r + 50
   expect has_animals(tab, 0.05, 275)
 }
@@ -135,11 +140,11 @@ fn carbon_shown(tab: BrowserTab) -> List<Int> {
 }
 
 test "the ledger's five pools add up to its total, while the animals eat the algae" {
-  set_time_limit(120s)
-  tab = open_ocean()
+  set_time_limit(8m)
+  tab = open_ocean(is_drawn: false)
   expect tab.texts(css(".ledger dt")) == ["Air", "Algae", "Animals", "Pellets", "Sediment", "Total"]
   at_dusk = carbon_shown(tab)
-  skip(tab, 9s)
+  wait(9s)
   at_night = carbon_shown(tab)
 
   for pools in [at_dusk, at_night] {
@@ -151,22 +156,21 @@ test "the ledger's five pools add up to its total, while the animals eat the alg
 }
 
 test "the clock can be paused, and run fast" {
-  set_time_limit(120s)
-  tab = open_ocean()
-  tab.set_gpu_drawing(false)
+  set_time_limit(8m)
+  tab = open_ocean(is_drawn: false)
   tab.click("Pause")
   wait(2s)
-  expect tab.texts(css(".clock")) == ["Day 1, 17:30"]
+  expect tab.texts(css(".clock")) == ["Day 25, 17:30"]
   expect tab.has_text(css(".caption"), "the ascent begins")
 
   tab.click("Fast forward")
   wait(2s)
-  expect tab.texts(css(".clock")) == ["Day 1, 20:40"]
+  expect tab.texts(css(".clock")) == ["Day 25, 20:40"]
   expect tab.has_text(css(".caption"), "Moonlight holds them back")
 }
 
 test "the controls change the sky" {
-  set_time_limit(120s)
+  set_time_limit(8m)
   tab = open_ocean()
   expect tab.texts(css(".controls > span")) == ["Waxing gibbous", "2 clouds"]
   (moon, beam) = (color_near(tab, 0.108, 0.137), color_near(tab, 0.7, y_at(15)))
@@ -174,14 +178,14 @@ test "the controls change the sky" {
   tab.type("Moon", "75")
   tab.type("Clouds", "1")
   tab.click("Lamp")
-  wait(200ms)
+  wait(frame)
   expect tab.texts(css(".controls > span")) == ["Last quarter", "1 cloud"]
   expect not tab.is_checked("Lamp")
   expect color_near(tab, 0.108, 0.137).g < moon.g - 50
   expect color_near(tab, 0.7, y_at(15)).r < beam.r - 50
 
   tab.type("Ship", "20")
-  wait(200ms)
+  wait(frame)
   hull = color_near(tab, 0.18, 0.205)
   expect hull.r > hull.b + 50
 }
@@ -192,14 +196,14 @@ test "a browser with no GPU is told why there's no ocean" {
 }
 
 test "a tap in the water follows the nearest animal, and its button lets it go" {
-  set_time_limit(120s)
-  tab = open_ocean()
+  set_time_limit(8m)
+  tab = open_ocean(is_drawn: false)
   chosen = css(".kinds [aria-pressed=true]")
   expect tab.texts(chosen) == ["Copepod"]
 
   // Krill are the easiest to see, so they stay deepest, and the deepest of them are well fed.
   drag(tab, (0.1, 0.78), (0.1, 0.78))
-  wait(200ms)
+  wait(frame)
   expect tab.texts(chosen) == ["Krill"]
   [gut, goal, if_starving, if_full] = tab.texts(css(".verdict b"))
       .map(text => figure(text.cut(' ').0))
@@ -208,20 +212,56 @@ test "a tap in the water follows the nearest animal, and its button lets it go" 
   expect 300 < if_starving < goal < if_full < 450
 
   tab.click("Krill")
-  wait(200ms)
+  wait(frame)
   expect tab.texts(chosen) == [] and tab.is_visible("Choose a kind, or tap the water.")
 }
 
 test "the lens shows the followed animal with its golden meal, and goes when it's let go" {
-  set_time_limit(120s)
+  set_time_limit(8m)
   tab = open_ocean()
   drag(tab, (0.1, 0.78), (0.1, 0.78))
-  wait(200ms)
+  wait(frame)
   krill = colors_down(tab, 0.885, 0.325, 0.365)
   expect krill.any(color => color.r > 200 and color.g > 170 and color.b < 150)
   expect krill.any(color => color.r > color.g + 70 and color.b > color.g)
 
   tab.click("Krill")
-  wait(200ms)
+  wait(frame)
   expect colors_down(tab, 0.885, 0.325, 0.365).all(color => color.r < color.b)
+}
+
+test "the depth scale lines up with the water" {
+  set_time_limit(8m)
+  tab = open_ocean(is_drawn: false)
+  expect tab.texts(css(".depth")) == ["100 m", "200 m", "300 m", "400 m", "500 m"]
+  mark = tab.bounding_box(css(".depth", text: "300 m"))
+  expect (mark.y + mark.height / 2.0 - 0.51 * height).abs() < 1.0
+}
+
+test "pointing at a band names its night, and the record lists the same carbon for it" {
+  set_time_limit(8m)
+  tab = open_ocean()
+  mud = colors_down(tab, 0.5, 0.86, 0.92)
+
+  // Nights 17 and 18 were both moonlit, and the later one is on top.
+  pale = mud.find_where(color => color.g > 120) else panic("there's no pale band")
+  tab.set_gpu_drawing(false)
+  tab.point_at(css("canvas"), 0.5 * width, 0.86 * height + F64(pale) + 0.5)
+  wait(frame)
+  expect tab.texts(css(".band-label b")) == ["Night 18: moonlit here"]
+  carbon = figure(tab.texts(css(".band-label"))[0].words().list()[4])
+
+  tab.click("Read the seabed")
+  expect tab.texts(css("tbody tr")).has("18* Moonlit {carbon.with_commas()}")
+}
+
+test "nightfall adds a row to the top of the record, and leaves the others as they were" {
+  set_time_limit(8m)
+  tab = open_ocean(is_drawn: false)
+  tab.click("Read the seabed")
+  before = tab.texts(css("tbody tr:has(.sample)"))
+  wait(9s)
+  after = tab.texts(css("tbody tr:has(.sample)"))
+  expect before[0].starts_with("23*") and after[0].starts_with("24*")
+  expect after[1..5] == before[..4]
 }

@@ -4,15 +4,14 @@ import ./rules/ocean { Ocean }
 import ./rules/sky { Sky }
 import ./rules/units { Lighting, day, hour }
 
-pub const minute = 17 * hour + 30
-
 // The nights that are already in the seabed.
 pub const past_nights = 24
+pub const minute = past_nights * day + 17 * hour + 30
 
 // The ocean runs for this long unseen, so that the animals are moving and pellets are falling.
 const warm_up = 70
 
-pub fn first_sky() -> Sky { Sky { time_of_day: F32(minute) / day, phase: 0.41 } }
+pub fn first_sky() -> Sky { Sky { time_of_day: F32(minute % day) / day, phase: 0.41 } }
 
 pub fn first_ocean(seed: u32, population: Size) -> Ocean {
   nights = List.filled_by(past_nights, night => light_of_night(past_nights - night))
@@ -30,7 +29,7 @@ fn earlier_light(minutes_ago: Int) -> Lighting {
 }
 
 fn light_of_night(days_ago: Int) -> Lighting {
-  nightfall_ago = days_ago * day + minute - ocean.nightfall
+  nightfall_ago = days_ago * day + minute % day - ocean.nightfall
   var meter = LightMeter()
   for hours in 0..=6 { meter.expose(earlier_light(nightfall_ago - hours * hour)) }
   meter.average()

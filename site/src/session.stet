@@ -1,6 +1,7 @@
 // The world, and what the viewer is doing to it.
 import ./hand { Hand, Spot }
 import ./picture/layout { ground_y, surface_y }
+import ./record { Night, night_at }
 import ./rules/census { Census }
 import ./rules/grazer { Kind }
 import ./rules/sky { CloudCount, Sky }
@@ -81,6 +82,7 @@ pub data Status {
   sky: Sky,
   carbon: Census,
   followed: Profile?,
+  pointed_at: (Spot, Night)?,
   cursor: Cursor,
 }
 
@@ -93,8 +95,14 @@ pub fn Session.status(self) -> Status {
     sky: @world.sky,
     carbon: @carbon,
     followed: @followed.map(tagged => tagged.profile(@world.ocean, @world.sky.lighting())),
+    pointed_at: @pointed_at(),
     cursor: @cursor(),
   }
+}
+
+fn Session.pointed_at(self) -> (Spot, Night)? {
+  spot = try @hand.spot
+  (spot, try night_at(spot, @world.ocean))
 }
 
 fn Session.cursor(self) -> Cursor {

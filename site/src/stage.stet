@@ -5,12 +5,14 @@ import graphics
 import shading { vec2 }
 import ./hand { Spot }
 import ./picture/painter { Painter }
+import ./record { Night }
 import ./session { Request, Session, Status }
 import ./world { World }
 
 var screen: HTMLCanvasElement? = none
 pub var has_gpu: Bool? = none
 pub var status: Status? = none
+pub var nights: List<Night> = []
 var requests: List<Request> = []
 
 // The session belongs to `play`, which carries a request out at the next frame.
@@ -49,12 +51,20 @@ task play {
 
     for request in replace(edit @requests, []) { current.obey(request) }
     current.advance(seconds)
-    @status = current.status()
+    publish(current)
 
     graphics.resize_to_display(canvas, most_pixels: 2_500_000)
     if artist is none { artist = Painter(current.world) }
     if edit artist is some(ready) { ready.paint(canvas, current.world, current.followed?.index) }
   }
+}
+
+fn publish(current: Session) {
+  @status = current.status()
+
+  // A buried band never changes, so only the new ones have to be read.
+  bands = current.world.ocean.seabed.bands
+  for index in @nights.size..bands.size { @nights.push(Night.of(bands[index], index)) }
 }
 
 fn spot_of(event: PointerEvent) -> Spot {
@@ -89,6 +99,7 @@ pub view Picture() {
     on.pointerdown={press(event)}
     on.pointermove={if @pressing is none or @pressing == event.id { ask(:move_to(spot_of(event))) }}
     on.pointerup={let_go(event, :release)}
+    on.pointerleave={if @pressing is none and not event.touch { ask(:withdraw) }}
     on.pointercancel={let_go(event, :withdraw)}
   ></canvas>
 }

@@ -1,0 +1,47 @@
+// The seabed, read as a record of the nights.
+import fields
+import ./hand { Spot }
+import ./opening { past_nights }
+import ./picture/layout { ground_y }
+import ./picture/strata { height_of, shown_bands }
+import ./rules/ocean { Ocean }
+import ./rules/seabed { Band }
+import ./rules/units { column_count }
+
+// Nights are numbered from 1, at the bottom.
+pub data Night { number: Int, light: Int, carbon: Int }
+pub Night is fields.Fields
+
+pub fn Night.of(band: Band, index: Size) -> Night {
+  Night { number: index + 1, light: band.lighting.sum() / column_count, carbon: band.carbon() }
+}
+
+pub fn Night.is_estimated(self) -> Bool { @number <= past_nights }
+
+pub table describe(light: Int) -> Str {
+  0..=1099    => "Overcast"
+  1100..=1699 => "Starlit"
+  1700..=2199 => "Dim"
+  2200..=2799 => "Moonlit"
+  else        => "Lamplit"
+}
+
+// The night whose band is drawn at this spot, with the light that it had just there.
+pub fn night_at(spot: Spot, sea: Ocean) -> Night? {
+  x = spot.at.x / spot.width
+  var below = spot.at.y - ground_y(x)
+  if below < 0 { return none }
+
+  column = (x * column_count).to_int_clamped(0, column_count - 1)
+  buried = sea.seabed.bands
+  fresh = Band { thickness: sea.seabed.fresh, lighting: sea.night_light.average() }
+  for index in reverse max(buried.size + 1 - shown_bands, 0)..=buried.size {
+    band = buried.get(index) else fresh
+    below -= height_of(band.thickness, column)
+    if below < 0 {
+      return Night { ..Night.of(band, index), light: band.lighting[column] }
+    }
+  }
+
+  none
+}
