@@ -55,8 +55,9 @@ aside .verdict { min-height: 3lh; }
 .bar { height: 0.45rem; border-radius: 1rem; background: var(--rule); overflow: hidden; }
 .bar span { display: block; height: 100%; transition: width 0.25s linear; }
 
-.core-log { --card: var(--deep); --background: var(--deep); width: min(21.5rem, 100vw); padding: 1rem; background: var(--deep); }
+.core-log { width: min(21.5rem, 100vw); padding: 1rem; background: var(--deep); }
 .core-log::backdrop { background: none; backdrop-filter: none; }
+.core-log :is(table, thead, tbody, tr, th, td) { background: var(--deep); border-color: var(--rule); box-shadow: none; }
 .core-log p { margin-block: 0.6rem; }
 .sample { display: inline-block; width: 1.6rem; margin-left: 0.5rem; vertical-align: middle; }
 

@@ -1,5 +1,8 @@
 import test_tabs { BrowserTab, TestColor, css, open_blank_tab, wait }
+import ./opening
+import ./picture/hunters { Fish }
 import ./picture/layout { y_of_depth }
+import ./picture/scene { Scene }
 
 with test_tabs
 
@@ -264,4 +267,15 @@ test "nightfall adds a row to the top of the record, and leaves the others as th
   after = tab.texts(css("tbody tr:has(.sample)"))
   expect before[0].starts_with("23*") and after[0].starts_with("24*")
   expect after[1..5] == before[..4]
+}
+
+test "the scenery has silver fish in the light, and jellyfish that glow after dark" {
+  set_time_limit(8m)
+  tab = open_ocean()
+  fish = Fish(2, Scene(opening.first_sky(), 0.2, 1.25, 0)).at.to_f64()
+  flank = colors_down(tab, fish.x / 1.25, fish.y - 0.005, fish.y + 0.006).map(brightness)
+  expect (flank.max() else 0) > (flank.min() else 0) + 100
+
+  skip(tab, 10s)
+  expect color_near(tab, 0.153, 0.635).b > 100 and color_near(tab, 0.25, 0.635).b < 50
 }

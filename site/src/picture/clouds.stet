@@ -42,8 +42,8 @@ fn Outline.thickness(self, at: Vec2, time: F32) -> F32 {
   var inside: F32 = -9
   for puff in 0..9 {
     across = F32(puff) / 4 - 1
-    radius = (1 - across * across * 0.68) * (0.55 + fract(@seed + F32(puff) * 0.618) * 0.5)
-    middle = vec2(across * 1.95, 0.6 - radius * 0.65)
+    radius = (1 - across * across * 0.58) * (0.55 + fract(@seed + F32(puff) * 0.618) * 0.5)
+    middle = vec2(across * 1.85, 0.6 - radius * 0.65)
     inside = max(inside, radius - (local - middle).length())
   }
 

@@ -6,6 +6,8 @@ import ../world { World }
 import ./clouds
 import ./film
 import ./heavens
+import ./hunters
+import ./jellies { Jellies }
 import ./lens
 import ./scene { Scene }
 import ./sediment { Sediment }
@@ -15,7 +17,14 @@ import ./swarm { Swarm }
 import ./water { Water }
 
 // All that stays on the GPU between frames, which is a copy of the ocean as it was at `minute`.
-pub type Painter { minute: Size? = none, sea: Water, animals: Swarm, pellets: Snow, mud: Sediment }
+pub type Painter {
+  minute: Size? = none,
+  sea: Water,
+  animals: Swarm,
+  pellets: Snow,
+  mud: Sediment,
+  drifters: Jellies,
+}
 
 pub fn Painter.new(shown: World) -> Painter {
   Painter {
@@ -23,6 +32,7 @@ pub fn Painter.new(shown: World) -> Painter {
     animals: Swarm(shown.ocean),
     pellets: Snow(shown.ocean.pellets),
     mud: Sediment(),
+    drifters: Jellies(),
   }
 }
 
@@ -58,6 +68,8 @@ fn Painter.draw_world(self, edit pass: RenderPass, shown: World, now: Scene) {
   heavens.draw(edit pass, shown.sky, now)
   clouds.draw(edit pass, shown.sky, now)
   @sea.draw(edit pass, now)
+  hunters.draw(edit pass, @sea, now)
+  @drifters.draw(edit pass, now)
   ship.draw(edit pass, shown.sky, now)
   ship.draw_lamplight(edit pass, shown.sky, now)
   @pellets.draw(edit pass, F32(shown.part_minute), now)
