@@ -53,7 +53,7 @@ aside .verdict { min-height: 3lh; }
 .ledger .units { grid-column: 3; text-align: right; }
 .ledger div:last-child { margin-top: 0.2rem; padding-top: 0.2rem; border-top: 1px dashed var(--rule); font-weight: 600; }
 .bar { height: 0.45rem; border-radius: 1rem; background: var(--rule); overflow: hidden; }
-.bar span { display: block; height: 100%; transition: width 0.25s linear; }
+.bar span { display: block; height: 100%; }
 
 .core-log { width: min(21.5rem, 100vw); padding: 1rem; background: var(--deep); }
 .core-log::backdrop { background: none; backdrop-filter: none; }

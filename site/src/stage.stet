@@ -9,6 +9,9 @@ import ./record { Night }
 import ./session { Request, Session, Status }
 import ./world { World }
 
+// In milliseconds. Laying the panel out at every frame would cost as much as the ocean does.
+const panel_interval = 90.0
+
 var screen: HTMLCanvasElement? = none
 pub var has_gpu: Bool? = none
 pub var status: Status? = none
@@ -38,7 +41,7 @@ task play {
 
   var current = Session(World(1))
   var artist: Painter? = none
-  var last_frame = await Window.next_frame()
+  var last_frame = await Window.next_frame(), last_published = last_frame
   loop {
     now = await Window.next_frame()
 
@@ -49,9 +52,13 @@ task play {
       continue
     }
 
-    for request in replace(edit @requests, []) { current.obey(request) }
+    asked = replace(edit @requests, [])
+    for request in asked { current.obey(request) }
     current.advance(seconds)
-    publish(current)
+    if not asked.is_empty() or @status is none or now - last_published > panel_interval {
+      publish(current)
+      last_published = now
+    }
 
     graphics.resize_to_display(canvas, most_pixels: 2_500_000)
     if artist is none { artist = Painter(current.world) }

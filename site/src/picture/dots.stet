@@ -1,6 +1,5 @@
 // Soft dots of light, by the ten thousand. Each is one triangle of a single long mesh, which a GPU
 // draws much faster than it does as many quads.
-import gpu
 import graphics { RenderPass }
 import shading { Rgb, Vec2, smoothstep, vec2 }
 import ./scene { Scene }
@@ -14,20 +13,15 @@ table corner(number: Int) -> Vec2 {
   else => vec2(1.74, 1)
 }
 
-pub inline fn draw<T: Plain>(
-  edit pass: RenderPass,
-  items: gpu.Buffer<T>,
-  now: Scene,
-  dot_of: pure fn(T) -> Dot,
-) {
+pub inline fn draw(edit pass: RenderPass, count: Size, now: Scene, dot_of: pure fn(Size) -> Dot) {
   camera = pass.camera
   pass.draw(
     :triangles,
-    items.size * 3,
+    count * 3,
     1,
     :add,
     (vertex, _) => {
-      dot = dot_of(items.items()[vertex / 3]).fitted_to(now)
+      dot = dot_of(vertex / 3).fitted_to(now)
       outward = corner(vertex % 3)
       (camera.project(dot.at + outward * dot.radii), (outward, dot.color))
     },

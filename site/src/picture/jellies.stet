@@ -30,7 +30,7 @@ pub fn Jellies.new() -> Jellies {
 }
 
 pub fn Jellies.draw(self, edit pass: RenderPass, now: Scene) {
-  dots.draw(edit pass, @beads, now, bead => bead.dot(now))
+  dots.draw(edit pass, @beads.size, now, k => @beads.items()[k].dot(now))
 }
 
 fn Bead.dot(self, now: Scene) -> Dot {

@@ -2,7 +2,9 @@
 import gpu
 import graphics { RenderPass }
 import shading { Quad, Rgba, Vec2, mix, rgb, sin, smoothstep, vec2, white }
+import ../rules/grazer { Position }
 import ../rules/ocean { Ocean }
+import ../rules/units { meter, slice_width }
 import ./anatomy
 import ./scene { Scene }
 import ./shapes { line }
@@ -73,11 +75,14 @@ pub fn draw(
 }
 
 fn Lens.neighbors(self, tagged: Size, sea: Ocean, part_minute: F32, now: Scene) -> List<Portrait> {
+  reach = (0.04 / now.width * slice_width).to_int_clamped(0, slice_width)
   var portraits = List<Portrait>()
   for index in 0..sea.grazers.size by thinning {
-    speck = Speck.of(sea.grazers[index], index)
-    if index == tagged or (speck.from.x * now.width - @focus.x).abs() > 0.06 { continue }
+    if index == tagged or not is_near(sea.grazers[index].at, sea.grazers[tagged].at, reach) {
+      continue
+    }
 
+    speck = Speck.of(sea.grazers[index], index)
     at = @center + (point_of(index, sea, part_minute, now) - @focus) * zoom
     size = @radius * (0.12 + speck.nearness * 0.16)
     if @outside(at) > size { continue }
@@ -91,6 +96,11 @@ fn Lens.neighbors(self, tagged: Size, sea: Ocean, part_minute: F32, now: Scene) 
   }
 
   portraits
+}
+
+// A rough test, which saves working out where most of the animals are drawn.
+fn is_near(a: Position, b: Position, reach: Int) -> Bool {
+  (a.place - b.place).abs() < reach and (a.depth - b.depth).abs() < 50 * meter
 }
 
 fn Lens.outside(self, at: Vec2) -> F32 { (at - @center).length() - @radius }

@@ -8,33 +8,39 @@ import ./dots { Dot }
 import ./layout { y_of_depth }
 import ./scene { Scene }
 
-// `x` and `weight` run from 0.0 to 1.0.
-data Flake { x: F32, depth: F32, speed: F32, weight: F32 }
+// Every pellet is sent to the GPU at every step, which is much quicker if each is one word.
+fn pack(pellet: Pellet) -> u32 {
+  claim unpack(result) == pellet
 
-fn Flake.of(pellet: Pellet) -> Flake {
-  Flake {
-    x: F32(pellet.place) / slice_width,
-    depth: F32(pellet.depth),
-    speed: F32(pellet.speed()),
-    weight: F32(pellet.carbon) / heaviest,
+  (u32(pellet.place) << 16) | (u32(pellet.depth) << 3) | u32(pellet.carbon - 1)
+}
+
+fn unpack(word: u32) -> Pellet {
+  Pellet {
+    place: Int((word >> 16) & 0x7fff),
+    depth: Int((word >> 3) & 0x1fff),
+    carbon: Int(word & 7) + 1,
   }
 }
 
-pub type Snow { flakes: gpu.Buffer<Flake> }
+pub type Snow { words: gpu.Buffer<u32> }
 
 pub fn Snow.new(falling: Pellets) -> Snow {
-  Snow { flakes: gpu.Buffer.of(falling.sinking.map(Flake.of)) }
+  Snow { words: gpu.Buffer.of(falling.sinking.map(pack)) }
 }
 
 pub fn Snow.draw(self, edit pass: RenderPass, part_minute: F32, now: Scene) {
-  dots.draw(edit pass, @flakes, now, flake => {
-    y = y_of_depth(flake.depth + flake.speed * part_minute)
-    nearness = fract(flake.x * 4871)
-    flutter = sin(y * 50 + nearness * 90) * 0.002
-    Dot {
-      at: vec2(flake.x * now.width + flutter, y),
-      radii: vec2(0.0007, 0.001 + flake.weight * nearness.powi(3) * 0.002),
-      color: rgb(0.5, 0.25, 0.07) * (flake.weight * (0.3 + nearness.powi(8) * 1.3)),
-    }
-  })
+  dots.draw(edit pass, @words.size, now, k => flake(unpack(@words.items()[k]), part_minute, now))
+}
+
+fn flake(pellet: Pellet, part_minute: F32, now: Scene) -> Dot {
+  x = F32(pellet.place) / slice_width
+  y = y_of_depth(F32(pellet.depth) + F32(pellet.speed()) * part_minute)
+  (weight, nearness) = (F32(pellet.carbon) / heaviest, fract(x * 4871))
+  flutter = sin(y * 50 + nearness * 90) * 0.002
+  Dot {
+    at: vec2(x * now.width + flutter, y),
+    radii: vec2(0.0007, 0.001 + weight * nearness.powi(3) * 0.002),
+    color: rgb(0.5, 0.25, 0.07) * (weight * (0.3 + nearness.powi(8) * 1.3)),
+  }
 }

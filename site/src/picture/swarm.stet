@@ -3,7 +3,7 @@
 import gpu
 import graphics { RenderPass }
 import shading { Rgb, Vec2, direction, fract, random, rgb, sin, smoothstep, vec2 }
-import ../rules/grazer { Grazer, full }
+import ../rules/grazer { Grazer, Kind, full }
 import ../rules/ocean { Ocean, Shift, shift_count }
 import ../rules/sky { offset }
 import ../rules/units { slice_width }
@@ -13,21 +13,39 @@ import ./scene { Scene }
 
 // `from` and `stroke` have an x from 0.0 to 1.0 across the slice, and a y that's a Depth.
 // `nearness` is how close to the viewer it swims, and like `fed` runs from 0.0 to 1.0.
-pub data Speck { from: Vec2, stroke: Vec2, kind: grazer.Kind, fed: F32, nearness: F32 }
+pub data Speck { from: Vec2, stroke: Vec2, kind: Kind, fed: F32, nearness: F32 }
 
-pub fn Speck.of(animal: Grazer, index: Size) -> Speck {
-  from = vec2(F32(animal.came_from.place) / slice_width, F32(animal.came_from.depth))
+// An animal goes to the GPU as plain words, which are much quicker to send than records are.
+const words_each = 3
+
+fn pack(animal: Grazer) -> (u32, u32, u32) {
+  (
+    (u32(animal.came_from.place) << 16) | u32(animal.came_from.depth),
+    (u32(animal.at.place) << 16) | u32(animal.at.depth),
+    (u32(animal.gut) << 16) | u32(Int(animal.traits.kind)),
+  )
+}
+
+fn unpack(came_from: u32, at: u32, body: u32, index: Size) -> Speck {
+  (from, to) = (unpack_position(came_from), unpack_position(at))
   Speck {
     from,
-    stroke: vec2(offset(from.x, F32(animal.at.place) / slice_width), F32(animal.at.depth) - from.y),
-    kind: animal.traits.kind,
-    fed: F32(animal.gut) / full,
+    stroke: vec2(offset(from.x, to.x), to.y - from.y),
+    kind: Kind.all[body & 0xffff],
+    fed: F32(body >> 16) / full,
     nearness: random(index),
   }
 }
 
-// `turn` is the minute at which these animals last moved.
-type Snapshot { turn: Int, specks: gpu.Buffer<Speck> }
+fn unpack_position(word: u32) -> Vec2 { vec2(F32(word >> 16) / slice_width, F32(word & 0xffff)) }
+
+pub fn Speck.of(animal: Grazer, index: Size) -> Speck {
+  (came_from, at, body) = pack(animal)
+  unpack(came_from, at, body, index)
+}
+
+// `turn` is the minute at which these animals last moved, and `first` is the first one's index.
+type Snapshot { turn: Int, first: Size, words: gpu.Buffer<u32> }
 
 fn last_turn(sea: Ocean, shift: Shift) -> Int {
   sea.minute - (sea.minute - shift).floor_mod(shift_count)
@@ -40,8 +58,20 @@ pub fn progress(sea: Ocean, shift: Shift, part_minute: F32) -> F32 {
 
 fn Snapshot.of(sea: Ocean, shift: Shift) -> Snapshot {
   (first, end) = sea.bounds_of(shift)
-  specks = List.filled_by(end - first, k => Speck.of(sea.grazers[first + k], first + k))
-  Snapshot { turn: last_turn(sea, shift), specks: gpu.Buffer.of(specks) }
+  var words = List.filled((end - first) * words_each, u32(0))
+  for k, animal in sea.grazers[first..end] {
+    at = k * words_each
+    (words[at], words[at + 1], words[at + 2]) = pack(animal)
+  }
+
+  Snapshot { turn: last_turn(sea, shift), first, words: gpu.Buffer.of(words) }
+}
+
+fn Snapshot.draw(self, edit pass: RenderPass, along: F32, now: Scene) {
+  dots.draw(edit pass, @words.size / words_each, now, k => {
+    (words, at) = (@words.items(), k * words_each)
+    unpack(words[at], words[at + 1], words[at + 2], @first + k).dot(along, now)
+  })
 }
 
 pub type Swarm { shifts: List<Snapshot> }
@@ -58,8 +88,7 @@ pub fn Swarm.catch_up(edit self, sea: Ocean) {
 
 pub fn Swarm.draw(self, edit pass: RenderPass, sea: Ocean, part_minute: F32, now: Scene) {
   for shift in 0..shift_count {
-    along = progress(sea, shift, part_minute)
-    dots.draw(edit pass, @shifts[shift].specks, now, speck => speck.dot(along, now))
+    @shifts[shift].draw(edit pass, progress(sea, shift, part_minute), now)
   }
 }
 
@@ -94,7 +123,7 @@ fn eddies(at: Vec2, kind: F32, now: Scene) -> Vec2 {
 
 pub const meal_color = rgb(1, 0.55, 0.07)
 
-pub table color_of(kind: grazer.Kind) -> Rgb {
+pub table color_of(kind: Kind) -> Rgb {
   :copepod       => rgb(0.08, 0.66, 0.95)
   :sea_butterfly => rgb(0.45, 0.28, 1.2)
   :krill         => rgb(1.05, 0.14, 0.3)

@@ -1,0 +1,20 @@
+import ../rules/grazer { Position, Traits }
+import ../rules/units { column_count }
+
+test "a speck has its animal's kind and meal, and takes the short way across the edge" {
+  animal = Grazer {
+    traits: Traits { kind: :sea_butterfly, visibility: 120, feeding_depth: 300 },
+    gut: 12,
+    came_from: Position { place: slice_width * 7 / 8, depth: 5000 },
+    at: Position { place: slice_width / 8, depth: 4800 },
+  }
+
+  speck = Speck.of(animal, 5)
+  expect speck.from == vec2(0.875, 5000) and speck.stroke == vec2(0.25, -200)
+  expect speck.kind == :sea_butterfly and speck.fed == 0.75
+}
+
+test "a shift's strokes begin at its turn, and end at its next" {
+  sea = Ocean(1, 0, 43, [0; column_count])
+  expect progress(sea, 3, 0) == 0 and progress(sea, 8, 0) == 0.5 and progress(sea, 4, 1) == 1
+}
