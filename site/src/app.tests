@@ -134,6 +134,29 @@ test "the world goes on where it left off after the GPU is lost" {
   expect has_animals(tab, 0.05, 275)
 }
 
+test "the picture comes back if the GPU is lost and found while the tab is hidden" {
+  set_time_limit(8m)
+  tab = open_ocean(is_drawn: false)
+  tab.hide()
+  tab.lose_gpu(missing_for: 1s)
+  wait(5s)
+  tab.show()
+  skip(tab, frame)
+  expect has_animals(tab, 0.05, 275)
+}
+
+test "a second finger doesn't disturb the first one's drag" {
+  set_time_limit(8m)
+  tab = open_ocean(is_drawn: false)
+  tab.finger_down(css("canvas"), 0.7 * width, 0.2 * height)
+  tab.finger_down(css("canvas"), 0.9 * width, 0.6 * height, finger: 2)
+  tab.finger_up(finger: 2)
+  tab.finger_move(css("canvas"), 0.3 * width, 0.2 * height)
+  tab.finger_up()
+  wait(frame)
+  expect tab.value("Ship") == "30"
+}
+
 fn figure(text: Str) -> Int {
   text.replace(",", "").to_int() else panic("{text} isn't a number")
 }

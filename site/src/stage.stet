@@ -14,6 +14,7 @@ const panel_interval = 90.0
 
 var screen: HTMLCanvasElement? = none
 pub var has_gpu: Bool? = none
+var was_gpu_lost = false
 pub var status: Status? = none
 pub var nights: List<Night> = []
 var requests: List<Request> = []
@@ -29,7 +30,7 @@ task find_gpu {
     @has_gpu = await gpu.start()
     if @has_gpu == true {
       await gpu.lost()
-      @has_gpu = none
+      (@has_gpu, @was_gpu_lost) = (none, true)
     }
 
     await sleep(2s)
@@ -47,9 +48,12 @@ task play {
 
     // A hidden tab gets no frames, so the gap is limited.
     seconds = min(now - replace(edit last_frame, now), 100.0) / 1000.0
-    if @has_gpu != true {
+    if @has_gpu != true { continue }
+
+    // The GPU may have gone and come back between two frames, and a drag may have ended unheard.
+    if replace(edit @was_gpu_lost, false) {
       artist = none
-      continue
+      current.obey(:withdraw)
     }
 
     asked = replace(edit @requests, [])
