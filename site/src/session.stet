@@ -40,6 +40,9 @@ pub fn Session.new(take start: World) -> Session {
 }
 
 pub fn Session.obey(edit self, request: Request) {
+  // The viewer can only reach the ocean through the light.
+  claim identical(@world.ocean, old @world.ocean)
+
   match request {
     :press(spot) => @press(spot)
     :move_to(spot) => @hand.move_to(spot)
@@ -66,6 +69,8 @@ fn Session.press(edit self, spot: Spot) {
 const minutes_per_census = 6
 
 pub fn Session.advance(edit self, seconds: F64) {
+  claim @world.ocean.seabed.builds_on(old @world.ocean.seabed)
+
   before = @world.ocean.minute
   @world.advance(seconds * @pace.speed)
   @hand.carry(edit @world.sky)

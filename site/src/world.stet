@@ -21,6 +21,8 @@ pub fn World.seconds(self) -> F32 {
 
 // The sky moves smoothly, and the ocean a minute at a time.
 pub fn World.advance(edit self, seconds: F64) {
+  claim @ocean.seabed.builds_on(old @ocean.seabed)
+
   minutes = seconds * minutes_per_second
   @part_minute += minutes
   @sky.drift(F32(minutes))
@@ -29,6 +31,8 @@ pub fn World.advance(edit self, seconds: F64) {
 
   lighting = @sky.lighting()
   while @part_minute >= 1.0 {
+    invariant @ocean.seabed.builds_on(old @ocean.seabed)
+
     @ocean.step(lighting)
     @part_minute -= 1.0
   }

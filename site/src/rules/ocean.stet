@@ -60,9 +60,10 @@ pub fn Ocean.shift_of(self, index: Size) -> Shift {
 // Lets a minute pass under this light.
 pub fn Ocean.step(edit self, lighting: Lighting) {
   // Buried bands keep their order and thickness, and each nightfall adds one.
-  claim @seabed.bands[..(old @seabed.bands).size] == old @seabed.bands
+  claim @seabed.builds_on(old @seabed)
   claim @seabed.bands.size
     == old @seabed.bands.size + (if @minute % day == nightfall { 1 } else { 0 })
+  claim @grazers.size == old @grazers.size
 
   @minute += 1
   @algae.grow(edit @air, lighting, edit @dice)

@@ -19,6 +19,11 @@ pub type Seabed {
 
 pub fn Seabed.new() -> Seabed { Seabed { bands: [], fresh: List.filled(column_count, 0) } }
 
+// Every band of the earlier seabed is still here, in the same place and just as it was.
+pub spec fn Seabed.builds_on(self, earlier: Seabed) -> Bool {
+  @bands.size >= earlier.bands.size and every index, band in earlier.bands { @bands[index] == band }
+}
+
 pub fn Seabed.settle(edit self, column: Column, carbon: Size) {
   claim @carbon == old @carbon + carbon
   claim @fresh[column] == old @fresh[column] + carbon
