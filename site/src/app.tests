@@ -302,3 +302,33 @@ test "the scenery has silver fish in the light, and jellyfish that glow after da
   skip(tab, 10s)
   expect color_near(tab, 0.153, 0.635).b > 100 and color_near(tab, 0.25, 0.635).b < 50
 }
+
+test "animals that have fed under a cloud are gold, and hungry krill are pink" {
+  set_time_limit(8m)
+  tab = open_ocean()
+  krill = color_near(tab, 0.05, y_at(350))
+  expect krill.r > krill.b > krill.g
+
+  skip(tab, 16s)
+  fed = color_near(tab, 0.35, y_at(25))
+  expect fed.r > fed.g > fed.b
+}
+
+test "a ring marks the followed animal in the water" {
+  set_time_limit(8m)
+  tab = open_ocean()
+  expect not colors_down(tab, 0.1, y_at(235), y_at(295)).any(color => color.r > 200)
+
+  drag(tab, (0.1, y_at(270)), (0.1, y_at(270)))
+  wait(frame)
+  expect colors_down(tab, 0.1, y_at(235), y_at(295)).any(color => color.r > 200)
+}
+
+test "the followed animal's track climbs through the dusk" {
+  set_time_limit(8m)
+  tab = open_ocean(is_drawn: false)
+  wait(8s)
+  fixes = tab.bounding_boxes(css(".track circle:not(.meal)"))
+  expect fixes.size == 11
+  expect fixes[10].x > fixes[0].x and fixes[10].y < fixes[0].y - 10.0
+}
