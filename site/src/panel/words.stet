@@ -27,7 +27,7 @@ pub fn caption(above: Sky) -> Text {
   }
 
   if sun > -0.5 and above.time_of_day < 0.5 {
-    return "Dawn is coming. They dive before they're seen, and take their carbon down."
+    return "Dawn brings the light back. They dive, and take their carbon down with them."
   }
 
   if sun > -0.5 {
