@@ -50,11 +50,18 @@ fn colors_down(tab: BrowserTab, x: F64, from_y: F64, to_y: F64) -> List<TestColo
   List.filled_by(rows, row => tab.color_at(css("canvas"), x * width, from_y * height + F64(row)))
 }
 
-test "amber pellets fall below the animals, and none above them" {
+// Stray krill are reddish too, but have less green.
+fn is_amber(color: TestColor) -> Bool { color.r > 30 and color.r > color.g > color.r * 2 / 3 }
+
+test "amber pellets fall from the animals toward the floor" {
   set_time_limit(8m)
   tab = open_ocean()
-  expect colors_down(tab, 0.05, y_at(380), y_at(450)).any(color => color.r > 35)
+  expect colors_down(tab, 0.05, y_at(390), y_at(450)).any(is_amber)
   expect colors_down(tab, 0.05, y_at(150), y_at(210)).all(color => color.r < 25)
+  expect not colors_down(tab, 0.05, y_at(520), y_at(580)).any(is_amber)
+
+  skip(tab, 6s)
+  expect colors_down(tab, 0.05, y_at(520), y_at(580)).any(is_amber)
 }
 
 test "the seabed has pale bands between its dark ones" {
@@ -63,6 +70,23 @@ test "the seabed has pale bands between its dark ones" {
   pale = mud.find_where(color => color.g > 120) else panic("there's no pale band")
   expect mud[..pale].count(color => color.g < 70) > 8
   expect mud[pale..].count(color => color.g < 70) > 8
+}
+
+fn pale_band_row(tab: BrowserTab) -> Int {
+  colors_down(tab, 0.2, 0.86, 0.93).find_where(color => color.g > 120)
+    else panic("there's no pale band")
+}
+
+test "a band stays where it is at nightfall, and is pressed down by the next day's pellets" {
+  set_time_limit(8m)
+  tab = open_ocean()
+  at_dusk = pale_band_row(tab)
+  tab.click("Fast forward")
+  skip(tab, 3s)
+  expect at_dusk <= pale_band_row(tab) <= at_dusk + 1
+
+  skip(tab, 10s)
+  expect pale_band_row(tab) >= at_dusk + 2
 }
 
 fn brightness(color: TestColor) -> Int { color.r + color.g + color.b }
