@@ -44,4 +44,4 @@ These are only tested:
 
 It's all in site/src. **rules/** is the simulation, so start at ocean.stet and choice.stet. It runs on the CPU, in whole numbers apart from the sky. **picture/** draws it, starting from painter.stet, and **panel/** has the words and controls. session.stet joins the world to the viewer, and stage.stet runs the frames.
 
-The page uses Stet's look, icons, tooltips, dialog and data_table. It leaves out shortcuts, since each of its few controls already takes the keyboard.
+The page uses Stet's look, icons, tooltips, dialog and data_table. It leaves out shortcuts, since each of its few controls already takes the keyboard, and zoomable, since a drag here moves things in the sky, and the lens draws the animals afresh instead of enlarging the picture.

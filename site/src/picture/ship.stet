@@ -1,7 +1,7 @@
 // The research ship, and the lamp that hangs over its side.
 import gpu
 import graphics { RenderPass }
-import shading { Quad, Rgb, Rgba, Vec2, direction, exp, fract, noise, rgb, smoothstep, vec2 }
+import shading { Quad, Rgba, Vec2, direction, exp, fract, noise, rgb, smoothstep, vec2 }
 import ../rules/sky { Sky }
 import ./layout { surface_y }
 import ./scene { Scene }
@@ -54,31 +54,36 @@ fn lamplight(from_lamp: Vec2, now: Scene) -> F32 {
 }
 
 fn color_at(at: Vec2, now: Scene) -> Rgba {
-  deck_y = -0.17 - smoothstep(-0.1, -1.1, at.x) * 0.15
-  hull =
-    max(max(deck_y - at.y, at.y - 0.12), max(-at.x - 0.8 + at.y * 0.8, at.x - 0.93 + at.y * 0.3))
-  cabin =
-    min(box(at, vec2(-0.2, -0.28), vec2(0.4, 0.12)), box(at, vec2(-0.32, -0.47), vec2(0.2, 0.09)))
-  funnel = box(at, vec2(0.05 - at.y * 0.1, -0.5), vec2(0.06, 0.12))
-  windows = max(
-    min(
-      box(at, vec2(-0.2, -0.32), vec2(0.34, 0.022)),
-      box(at, vec2(-0.33, -0.49), vec2(0.17, 0.03)),
-    ),
-    ((fract(at.x * 9) - 0.5).abs() - 0.3) / 9,
-  )
-
+  hull_paint = rgb(0.6, 0.06, 0.04).mix(rgb(0.02, 0.07, 0.12), smoothstep(-0.02, 0.02, at.y))
   paint = rgb(0.9, 0.5, 0.08)
-    .mix(rgb(1.1, 1.1, 1.05), now.coverage(cabin * half_length))
-    .mix(
-      rgb(0.6, 0.06, 0.04).mix(rgb(0.02, 0.07, 0.12), smoothstep(-0.02, 0.02, at.y)),
-      now.coverage(hull * half_length),
-    )
+    .mix(rgb(1.1, 1.1, 1.05), coverage(cabin(at), now))
+    .mix(hull_paint, coverage(hull(at), now))
   ambient = rgb(0.17, 0.19, 0.27) + rgb(0.4, 0.17, 0.1) * now.twilight + now.daylight.powi(2) * 1.2
   glass = (lamp_color * 1.6).mix(rgb(0.02, 0.06, 0.12), smoothstep(0.5, 0.9, now.daylight))
-  outside = min(min(hull, cabin), min(funnel, rigging(at)))
-  (paint * ambient).mix(glass, now.coverage(windows * half_length))
-    .with_alpha(now.coverage(outside * half_length))
+  outside = min(min(hull(at), cabin(at)), min(funnel(at), rigging(at)))
+  (paint * ambient).mix(glass, coverage(windows(at), now)).with_alpha(coverage(outside, now))
+}
+
+fn coverage(outside: F32, now: Scene) -> F32 { now.coverage(outside * half_length) }
+
+// ## How far a point is outside each part
+
+fn hull(at: Vec2) -> F32 {
+  deck_y = -0.17 - smoothstep(-0.1, -1.1, at.x) * 0.15
+  (bow, stern) = (-at.x - 0.8 + at.y * 0.8, at.x - 0.93 + at.y * 0.3)
+  max(max(deck_y - at.y, at.y - 0.12), max(bow, stern))
+}
+
+fn cabin(at: Vec2) -> F32 {
+  min(box(at, vec2(-0.2, -0.28), vec2(0.4, 0.12)), box(at, vec2(-0.32, -0.47), vec2(0.2, 0.09)))
+}
+
+fn funnel(at: Vec2) -> F32 { box(at, vec2(0.05 - at.y * 0.1, -0.5), vec2(0.06, 0.12)) }
+
+fn windows(at: Vec2) -> F32 {
+  lower_row = box(at, vec2(-0.2, -0.32), vec2(0.34, 0.022))
+  upper_row = box(at, vec2(-0.33, -0.49), vec2(0.17, 0.03))
+  max(min(lower_row, upper_row), ((fract(at.x * 9) - 0.5).abs() - 0.3) / 9)
 }
 
 // The mast, and the frame at the stern that lowers the nets.
