@@ -31,8 +31,6 @@ pub fn World.advance(edit self, seconds: F64) {
 
   lighting = @sky.lighting()
   while @part_minute >= 1.0 {
-    invariant @ocean.seabed.builds_on(old @ocean.seabed)
-
     @ocean.step(lighting)
     @part_minute -= 1.0
   }

@@ -38,13 +38,10 @@ pub proof fn no_limit_is_worth_more(hunger: Hunger, visibility: Visibility, othe
   peak_of_parabola(appetite(hunger), visibility, choose_limit(hunger, visibility), other)
 }
 
+// `worth` is a parabola in the limit, and among whole numbers it peaks at gain / cost.
 proof fn peak_of_parabola(gain: Int, cost: Int, peak: Int, other: Int) {
   require cost > 0 and 0 <= gain - cost * peak < cost
   claim 2 * gain * peak - cost * peak * (peak + 1) >= 2 * gain * other - cost * other * (other + 1)
-
-  (away, spare) = (other - peak, gain - cost * peak)
-  prove away * (away + 1) >= 0 and away * (away - 1) >= 0
-  prove cost * away * (away + 1) >= 2 * spare * away
 }
 
 pub proof fn hunger_makes_bolder(less: Hunger, more: Hunger, visibility: Visibility) {

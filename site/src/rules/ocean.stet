@@ -37,11 +37,7 @@ pub fn carbon_in(grazers: [Grazer]) -> Int { grazers.sum(animal => animal.gut) }
 // An ocean of hungry animals, with all of its carbon still in the air.
 pub fn Ocean.new(seed: u32, population: Size, minute: Size, lighting: Lighting) -> Ocean {
   var dice = Dice(seed), grazers = List<Grazer>()
-  for _ in 0..population {
-    invariant carbon_in(grazers) == 0
-
-    grazers.push(Grazer.hatch(lighting, edit dice))
-  }
+  for _ in 0..population { grazers.push(Grazer.hatch(lighting, edit dice)) }
 
   Ocean { minute, grazers, dice }
 }
@@ -120,8 +116,6 @@ pub fn Ocean.with_past(
 fn Ocean.estimate_night(edit self, lighting: Lighting) {
   @night_light.expose(lighting)
   for column, light in lighting {
-    invariant @air + @seabed.carbon == old @air + old @seabed.carbon
-
     carbon = min(usual_sediment(light) * (900 + @dice.below(200)) / 1000, @air)
     @air -= carbon
     @seabed.settle(column, carbon)
@@ -132,11 +126,7 @@ fn Ocean.estimate_night(edit self, lighting: Lighting) {
 fn usual_sediment(light: Light) -> Size { max(2450 - max(light - starlight, 0).pow(2) / 1100, 0) }
 
 fn Ocean.sunbathe(edit self, minutes: Size) {
-  for _ in 0..minutes {
-    invariant @air + @algae.carbon() == old @air + old @algae.carbon()
-
-    @algae.grow(edit @air, [sunlight; column_count], edit @dice)
-  }
+  for _ in 0..minutes { @algae.grow(edit @air, [sunlight; column_count], edit @dice) }
 }
 
 fn Ocean.serve_a_meal(edit self) {

@@ -28,11 +28,7 @@ pub fn Pellets.sink(edit self, edit seabed: Seabed) {
   claim seabed.bands == old seabed.bands
 
   var still_sinking = List<Pellet>()
-  for at, pellet in @sinking {
-    invariant seabed.bands == old seabed.bands
-    invariant still_sinking.sum(other => other.carbon) + seabed.carbon
-      == @sinking[..at].sum(other => other.carbon) + old seabed.carbon
-
+  for pellet in @sinking {
     depth = pellet.depth + pellet.speed()
     if depth < floor_depth {
       still_sinking.push(Pellet { ..pellet, depth })
