@@ -61,6 +61,10 @@ pub data Profile {
 
 pub fn Tag.profile(self, sea: Ocean, lighting: Lighting) -> Profile {
   claim result.starving_goal <= result.goal <= result.full_goal
+  claim result.animal == sea.grazers[@index] and result.goal == result.animal.goal(lighting)
+  claim if result.full_goal > result.animal.traits.feeding_depth {
+    result.starving_goal < result.full_goal
+  }
 
   animal = sea.grazers[@index]
   Profile {

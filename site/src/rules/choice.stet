@@ -15,7 +15,7 @@ fn appetite(hunger: Hunger) -> Int { 115_000 + 7000 * hunger }
 
 // What a limit is worth to an animal. Each step toward the light brings it as much nearer to its
 // food as the last did, but adds more danger than the last did.
-spec fn worth(limit: Light, hunger: Hunger, visibility: Visibility) -> Int {
+pub spec fn worth(limit: Light, hunger: Hunger, visibility: Visibility) -> Int {
   2 * appetite(hunger) * limit - visibility * limit * (limit + 1)
 }
 

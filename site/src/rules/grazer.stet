@@ -3,7 +3,9 @@ import ./algae { Algae }
 import ./choice { Hunger, Visibility, choose_depth, choose_limit, starving }
 import ./dice { Dice }
 import ./pellets { Pellet, Pellets }
-import ./units { Depth, Light, Lighting, Place, column_at, floor_depth, meter, slice_width }
+import ./units {
+  Depth, Light, Lighting, Place, column_at, column_width, floor_depth, light_at, meter, slice_width,
+}
 
 // `pace` is the farthest that it can rise in one turn.
 pub table Kind  | label: Str      | visibility: Visibility | pace: Depth {
@@ -50,8 +52,19 @@ pub fn Grazer.hunger(self) -> Hunger { full - @gut }
 
 pub fn Grazer.limit(self) -> Light { choose_limit(@hunger(), @traits.visibility) }
 
+pub proof fn an_animal_picks_its_best_limit(animal: Grazer, other: Light) {
+  claim choice.worth(animal.limit(), full - animal.gut, animal.traits.visibility)
+    >= choice.worth(other, full - animal.gut, animal.traits.visibility)
+
+  choice.no_limit_is_worth_more(animal.hunger(), animal.traits.visibility, other)
+}
+
 // The depth that it picks under this light.
 pub fn Grazer.goal(self, lighting: Lighting) -> Depth {
+  spec overhead = lighting[@at.place / column_width]
+  claim result >= @traits.feeding_depth and light_at(overhead, result) <= @limit()
+  claim every depth in @traits.feeding_depth..result { light_at(overhead, depth) > @limit() }
+
   choose_depth(@limit(), @traits.feeding_depth, lighting[column_at(@at.place)])
 }
 
@@ -59,6 +72,16 @@ pub proof fn the_hungrier_twin_is_never_the_shyer(a: Grazer, b: Grazer, lighting
   require a.traits == b.traits and a.gut <= b.gut
   claim a.limit() >= b.limit()
   claim if a.at.place == b.at.place { a.goal(lighting) <= b.goal(lighting) }
+}
+
+pub proof fn the_hungrier_twin_is_always_the_bolder(a: Grazer, b: Grazer, lighting: Lighting) {
+  require a.traits == b.traits and a.gut < b.gut
+  claim a.limit() > b.limit()
+
+  // They only pick the same depth where it's so dark that neither is held back.
+  claim if a.at.place == b.at.place and b.goal(lighting) > b.traits.feeding_depth {
+    a.goal(lighting) < b.goal(lighting)
+  }
 }
 
 // It heads for its goal, and can dive faster than it can rise. The water jostles it too.
