@@ -50,7 +50,7 @@ fn growth(room: Stock, light: Light, edit dice: Dice) -> Stock {
 // Tries to take one unit, which is likelier where the algae are thicker.
 pub fn Algae.bite(edit self, column: Column, depth: Depth, edit dice: Dice) -> Bool {
   claim @carbon() == old @carbon() - (if result { 1 } else { 0 })
-  claim if result { depth < deepest }
+  claim if result { depth < 120 * meter }
 
   if depth >= deepest { return false }
   cell = depth / row_height * column_count + column

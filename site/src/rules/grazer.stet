@@ -84,9 +84,27 @@ pub proof fn the_hungrier_twin_is_always_the_bolder(a: Grazer, b: Grazer, lighti
   }
 }
 
+// One turn takes an animal at least three quarters of the way to its goal, or else as far as it can
+// swim, and never past it. All of that is give or take 2 meters.
+pub spec fn Grazer.swam_toward(self, goal: Depth) -> Bool {
+  (from, to, pace, slack) = (@came_from.depth, @at.depth, @traits.kind.pace, 2 * meter)
+  gap = (goal - from).abs()
+  min(from, goal) - slack <= to <= max(from, goal) + slack
+    and from - pace - slack <= to <= from + 2 * pace + slack
+    and (goal - to).abs()
+      <= gap - min(gap * 3 / 4, if goal < from { pace } else { 2 * pace }) + slack
+}
+
 // It heads for its goal, and can dive faster than it can rise. The water jostles it too.
 pub fn Grazer.swim(edit self, lighting: Lighting, edit dice: Dice) {
   claim @gut == old @gut and @traits == old @traits
+  claim @came_from == old @at and @swam_toward(old @goal(lighting))
+
+  // An animal that's hidden doesn't swim out into the light, and one that's well out in it dives.
+  spec overhead = lighting[old @at.place / column_width]
+  spec excess = light_at(overhead, old @at.depth) - old @limit()
+  claim if excess <= 0 { light_at(overhead, @at.depth) <= @limit() + 2 * meter }
+  claim if excess > 3 * meter { @at.depth > old @at.depth }
 
   pace = @traits.kind.pace
   stroke = ((@goal(lighting) - @at.depth) * 3 / 4).clamp(-pace, 2 * pace)
@@ -103,6 +121,7 @@ fn current(depth: Depth) -> Int { 30 - depth / 70 }
 
 pub fn Grazer.graze(edit self, edit food: Algae, edit dice: Dice) {
   claim @gut + food.carbon() == old @gut + old food.carbon()
+  claim @gut == old @gut or (@gut == old @gut + 1 and @at.depth < 120 * meter)
 
   if @gut < full and food.bite(column_at(@at.place), @at.depth, edit dice) { @gut += 1 }
 }

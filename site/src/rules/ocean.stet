@@ -5,7 +5,7 @@ import ./grazer { Grazer }
 import ./light_meter { LightMeter }
 import ./pellets { Pellets }
 import ./seabed { Seabed }
-import ./units { Light, Lighting, column_count, day, hour, starlight, sunlight }
+import ./units { Light, Lighting, column_count, day, hour, meter, starlight, sunlight }
 
 pub const all_carbon = 1_000_000_000
 
@@ -53,13 +53,41 @@ pub fn Ocean.shift_of(self, index: Size) -> Shift {
   ((index + 1) * shift_count - 1) / @grazers.size
 }
 
+// An animal is in the shift that `shift_of` gives, and no other.
+pub proof fn every_animal_has_one_shift(sea: Ocean, index: Size, shift: Shift) {
+  require index < sea.grazers.size
+  claim sea.is_in_shift(index, shift) == (sea.shift_of(index) == shift)
+}
+
+spec fn Ocean.is_in_shift(self, index: Int, shift: Shift) -> Bool {
+  @grazers.size * shift / 10 <= index < @grazers.size * (shift + 1) / 10
+}
+
+// It only ate if it was in the top 120 meters, and then swam toward the depth that it picked.
+spec fn took_turn(before: Grazer, after: Grazer, lighting: Lighting) -> Bool {
+  after.traits == before.traits
+    and (after.gut <= before.gut or before.at.depth < 120 * meter)
+    and after.came_from == before.at
+    and after.swam_toward(Grazer { ..before, gut: after.gut }.goal(lighting))
+}
+
 // Lets a minute pass under this light.
 pub fn Ocean.step(edit self, lighting: Lighting) {
   // Buried bands keep their order and thickness, and each nightfall adds one.
   claim @seabed.builds_on(old @seabed)
   claim @seabed.bands.size
     == old @seabed.bands.size + (if @minute % day == nightfall { 1 } else { 0 })
+
+  // Each animal takes a turn every ten minutes, and nothing else changes it.
+  claim @minute == old @minute + 1
   claim @grazers.size == old @grazers.size
+  claim every index, before in old @grazers {
+    if @is_in_shift(index, @minute % 10) {
+      took_turn(before, @grazers[index], lighting)
+    } else {
+      @grazers[index] == before
+    }
+  }
 
   @minute += 1
   @algae.grow(edit @air, lighting, edit @dice)
@@ -76,6 +104,13 @@ fn Ocean.take_turns(edit self, shift: Shift, lighting: Lighting) {
   for index in first..end {
     invariant @air + @algae.carbon() + carbon_in(@grazers) + @pellets.carbon() + @seabed.carbon
       == all_carbon
+    invariant every other, before in old @grazers {
+      if first <= other < index {
+        took_turn(before, @grazers[other], lighting)
+      } else {
+        @grazers[other] == before
+      }
+    }
 
     edit animal = @grazers[index]
     animal.digest(edit @pellets, edit @dice)
