@@ -140,6 +140,11 @@ pub fn Grazer.digest(edit self, edit falling: Pellets, edit dice: Dice) {
   claim @gut + falling.carbon() == old @gut + old falling.carbon()
   claim if @at.depth < 200 * meter { identical(falling, old falling) }
 
+  // A pellet starts from where the animal is.
+  claim falling.sinking == old falling.sinking or any carbon: pellets.Load {
+    falling.sinking == old falling.sinking + [Pellet { place: @at.place, depth: @at.depth, carbon }]
+  }
+
   if @at.depth < resting_depth or @gut < 3 or dice.below(44) > 0 { return }
   carbon = min(@gut, pellets.heaviest)
   falling.release(Pellet { place: @at.place, depth: @at.depth, carbon })

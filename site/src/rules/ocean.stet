@@ -5,7 +5,7 @@ import ./grazer { Grazer }
 import ./light_meter { LightMeter }
 import ./pellets { Pellets }
 import ./seabed { Seabed }
-import ./units { Light, Lighting, column_count, day, hour, meter, starlight, sunlight }
+import ./units { Column, Light, Lighting, column_count, day, hour, meter, starlight, sunlight }
 
 pub const all_carbon = 1_000_000_000
 
@@ -77,6 +77,27 @@ pub fn Ocean.step(edit self, lighting: Lighting) {
   claim @seabed.builds_on(old @seabed)
   claim @seabed.bands.size
     == old @seabed.bands.size + (if @minute % day == nightfall { 1 } else { 0 })
+
+  // What lands is added to the fresh layer, and nightfall buries all of that.
+  claim every column: Column {
+    settled = old @seabed.fresh[column] + (old @pellets).landing_in(column)
+    if @minute % day == nightfall {
+      @seabed.bands[old @seabed.bands.size].thickness[column] == settled
+        and @seabed.fresh[column] == 0
+    } else {
+      @seabed.fresh[column] == settled
+    }
+  }
+
+  // The meter reads each minute from 21:00 until 03:00, and the next band gets its average.
+  claim if @minute % day == 21 * hour {
+    @seabed.bands[old @seabed.bands.size].lighting == (old @night_light).average()
+      and @night_light.has_added(lighting, LightMeter())
+  } else if 3 * hour <= @minute % day < 21 * hour {
+    @night_light == old @night_light
+  } else {
+    @night_light.has_added(lighting, old @night_light)
+  }
 
   // Each animal takes a turn every ten minutes, and nothing else changes it.
   claim @minute == old @minute + 1

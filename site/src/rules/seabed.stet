@@ -27,6 +27,7 @@ pub spec fn Seabed.builds_on(self, earlier: Seabed) -> Bool {
 pub fn Seabed.settle(edit self, column: Column, carbon: Size) {
   claim @carbon == old @carbon + carbon
   claim @fresh[column] == old @fresh[column] + carbon
+  claim every other: Column { other == column or @fresh[other] == old @fresh[other] }
   claim @bands == old @bands
 
   @fresh[column] += carbon
@@ -37,6 +38,7 @@ pub fn Seabed.settle(edit self, column: Column, carbon: Size) {
 pub fn Seabed.bury(edit self, lighting: Lighting) {
   claim @carbon == old @carbon
   claim @bands == old @bands + [Band { thickness: old @fresh, lighting }]
+  claim every column: Column { @fresh[column] == 0 }
 
   @bands.push(Band { thickness: replace(edit @fresh, List.filled(column_count, 0)), lighting })
 }
