@@ -3,6 +3,7 @@ import ./opening
 import ./picture/hunters { Fish }
 import ./picture/layout { y_of_depth }
 import ./picture/scene { Scene }
+import ./world { World }
 
 with test_tabs
 
@@ -203,6 +204,27 @@ test "the ledger's five pools add up to its total, while the animals eat the alg
   }
 
   expect at_night[1] < at_dusk[1] and at_night[2] > at_dusk[2]
+}
+
+test "each row of the ledger shows its own pool" {
+  set_time_limit(8m)
+  tab = open_ocean(is_drawn: false)
+  tab.click("Pause")
+  wait(frame)
+  shown = carbon_shown(tab)
+
+  // The clock only shows tens of minutes, so a copy of the world is run until its air matches.
+  var twin = World(1)
+  while twin.ocean.air != shown[0] and twin.ocean.minute < opening.minute + 10 { twin.advance(0.1) }
+
+  sea = twin.ocean
+  expect shown[..5] == [
+    sea.air,
+    sea.algae.cells.sum(),
+    sea.grazers.sum(animal => animal.gut),
+    sea.pellets.sinking.sum(pellet => pellet.carbon),
+    sea.seabed.bands.sum(band => band.thickness.sum()) + sea.seabed.fresh.sum(),
+  ]
 }
 
 test "the clock can be paused, and run fast" {

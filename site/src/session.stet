@@ -32,11 +32,10 @@ pub type Session {
   pub readonly followed: Tag?,
   hand: Hand = Hand(),
   pace: Pace = :normal,
-  carbon: Census,
 }
 
 pub fn Session.new(take start: World) -> Session {
-  Session { followed: Tag.any(:copepod, start.ocean), carbon: Census.of(start.ocean), world: start }
+  Session { followed: Tag.any(:copepod, start.ocean), world: start }
 }
 
 pub fn Session.obey(edit self, request: Request) {
@@ -65,19 +64,12 @@ fn Session.press(edit self, spot: Spot) {
   }
 }
 
-// A census visits every animal, so it's only taken as often as its figures can be read.
-const minutes_per_census = 6
-
 pub fn Session.advance(edit self, seconds: F64) {
   claim @world.ocean.seabed.builds_on(old @world.ocean.seabed)
 
-  before = @world.ocean.minute
   @world.advance(seconds * @pace.speed)
   @hand.carry(edit @world.sky)
   if edit @followed is some(tagged) { tagged.record(@world.ocean) }
-  if @world.ocean.minute / minutes_per_census > before / minutes_per_census {
-    @carbon = Census.of(@world.ocean)
-  }
 }
 
 // All that the page shows outside the canvas.
@@ -94,11 +86,14 @@ pub data Status {
 pub type Cursor = plain | grab | grabbing
 
 pub fn Session.status(self) -> Status {
+  claim result.carbon.is_true_of(@world.ocean) and result.carbon.total() == 1_000_000_000
+  claim result.minute == @world.ocean.minute
+
   Status {
     minute: @world.ocean.minute,
     pace: @pace,
     sky: @world.sky,
-    carbon: @carbon,
+    carbon: Census.of(@world.ocean),
     followed: @followed.map(tagged => tagged.profile(@world.ocean, @world.sky.lighting())),
     pointed_at: @pointed_at(),
     cursor: @cursor(),

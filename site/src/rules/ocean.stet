@@ -24,6 +24,7 @@ pub type Ocean {
   pub readonly air: Size = all_carbon,
   pub readonly algae: Algae = Algae(),
   pub readonly grazers: List<Grazer>,
+  pub readonly in_guts: Int = 0,
   pub readonly pellets: Pellets = Pellets(),
   pub readonly seabed: Seabed = Seabed(),
   pub readonly night_light: LightMeter = LightMeter(),
@@ -31,6 +32,8 @@ pub type Ocean {
 }
   claim @air + @algae.carbon() + carbon_in(@grazers) + @pellets.carbon() + @seabed.carbon
     == all_carbon
+  // This running total saves a census from visiting every animal.
+  claim @in_guts == carbon_in(@grazers)
 
 pub fn carbon_in(grazers: [Grazer]) -> Int { grazers.sum(animal => animal.gut) }
 
@@ -134,10 +137,12 @@ fn Ocean.take_turns(edit self, shift: Shift, lighting: Lighting) {
     }
 
     edit animal = @grazers[index]
+    gut_before = animal.gut
     animal.digest(edit @pellets, edit @dice)
     animal.breathe(edit @air, edit @dice)
     animal.graze(edit @algae, edit @dice)
     animal.swim(lighting, edit @dice)
+    @in_guts += animal.gut - gut_before
   }
 }
 
@@ -198,5 +203,6 @@ fn Ocean.serve(edit self, index: Size, bites: Size) {
     diner.graze(edit @algae, edit @dice)
   }
 
+  @in_guts += diner.gut - @grazers[index].gut
   @grazers[index].gut = diner.gut
 }

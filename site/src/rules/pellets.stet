@@ -12,12 +12,13 @@ pub fn Pellet.speed(self) -> Depth { 7 + @carbon + @place % 4 }
 
 spec fn Pellet.is_landing(self) -> Bool { @depth + @speed() >= floor_depth }
 
-pub type Pellets { pub readonly sinking: List<Pellet> }
+pub type Pellets { pub readonly sinking: List<Pellet>, total: Int = 0 }
+  claim @total == @sinking.sum(pellet => pellet.carbon)
   claim every pellet in @sinking { pellet.depth >= 200 * meter }
 
 pub fn Pellets.new() -> Pellets { Pellets { sinking: [] } }
 
-pub fn Pellets.carbon(self) -> Int { @sinking.sum(pellet => pellet.carbon) }
+pub fn Pellets.carbon(self) -> Int { @total }
 
 // The carbon that will reach the floor of a column in the next minute.
 pub spec fn Pellets.landing_in(self, column: Column) -> Int {
@@ -33,6 +34,7 @@ pub fn Pellets.release(edit self, pellet: Pellet) {
   claim @sinking == old @sinking + [pellet]
 
   @sinking.push(pellet)
+  @total += pellet.carbon
 }
 
 // Lets them all sink for a minute.
@@ -50,6 +52,9 @@ pub fn Pellets.sink(edit self, edit seabed: Seabed) {
 
   var still_sinking = List<Pellet>()
   for index, pellet in @sinking {
+    invariant @total + seabed.carbon == old @total + old seabed.carbon
+    invariant @total
+      == still_sinking.sum(kept => kept.carbon) + @sinking[index..].sum(next => next.carbon)
     invariant every column: Column {
       seabed.fresh[column]
         == old seabed.fresh[column] + @sinking[..index].sum(done => done.share_for(column))
@@ -60,6 +65,7 @@ pub fn Pellets.sink(edit self, edit seabed: Seabed) {
       still_sinking.push(Pellet { ..pellet, depth })
     } else {
       seabed.settle(column_at(pellet.place), pellet.carbon)
+      @total -= pellet.carbon
     }
   }
 
