@@ -6,6 +6,7 @@ import ./panel/field_notes { FieldNotes }
 import ./panel/labels { BandLabel, DepthScale }
 import ./panel/ledger { Ledger }
 import ./stage { Picture }
+import ./world { full_population }
 
 view Page() {
   <main class="dark">
@@ -23,7 +24,7 @@ view Page() {
       <hgroup>
         <h1>"The Nightly Ascent"</h1>
         <p>
-          "100,000 grazers weigh their hunger against being seen. "
+          "{full_population.with_commas()} grazers weigh their hunger against being seen. "
           <b>"Drag the moon, a cloud or the ship,"</b>
           " and watch them answer."
         </p>

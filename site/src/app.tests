@@ -262,6 +262,10 @@ test "the controls change the sky" {
   expect hull.r > hull.b + 50
 }
 
+test "the heading says how many animals there are" {
+  expect test_tabs.open_tab("/").texts(css("hgroup p"))[0].starts_with("100,000 grazers")
+}
+
 test "a browser with no GPU is told why there's no ocean" {
   tab = test_tabs.open_tab("/")
   expect tab.has_text(css("[role=alert]"), "WebGPU")

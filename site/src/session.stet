@@ -33,8 +33,10 @@ pub type Session {
   hand: Hand = Hand(),
   pace: Pace = :normal,
 }
+  claim @world.ocean.grazers.size == 100_000
 
-pub fn Session.new(take start: World) -> Session {
+pub fn Session.new(seed: u32) -> Session {
+  start = World(seed)
   Session { followed: Tag.any(:copepod, start.ocean), world: start }
 }
 

@@ -1,7 +1,7 @@
 import ./rules/ocean { carbon_in }
 
 test "a paused ledger counts the ocean as it stands" {
-  var current = Session(World(1))
+  var current = Session(1)
   current.advance(0.2)
   current.obey(:set_pace(:paused))
   current.advance(0.1)

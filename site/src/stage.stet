@@ -7,7 +7,6 @@ import ./hand { Spot }
 import ./picture/painter { Painter }
 import ./record { Night }
 import ./session { Request, Session, Status }
-import ./world { World }
 
 // In milliseconds. Laying the panel out at every frame would cost as much as the ocean does.
 const panel_interval = 90.0
@@ -40,7 +39,7 @@ task find_gpu {
 task play {
   run while @screen is some(canvas)
 
-  var current = Session(World(1))
+  var current = Session(1)
   var artist: Painter? = none
   var last_frame = await Window.next_frame(), last_published = last_frame
   loop {

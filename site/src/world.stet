@@ -4,13 +4,17 @@ import ./rules/ocean { Ocean }
 import ./rules/sky { Sky }
 import ./rules/units { day }
 
+pub const full_population = 100_000
+
 // A day lasts a minute.
 const minutes_per_second = 24.0
 
 // `part_minute` is how far time has run past the ocean's last step, from 0.0 to 1.0.
 pub type World { pub readonly ocean: Ocean, pub sky: Sky, pub readonly part_minute: F64 = 0.0 }
 
-pub fn World.new(seed: u32, population: Size = 100_000) -> World {
+pub fn World.new(seed: u32, population: Size = full_population) -> World {
+  claim result.ocean.grazers.size == population
+
   World { ocean: opening.first_ocean(seed, population), sky: opening.first_sky() }
 }
 
@@ -22,6 +26,7 @@ pub fn World.seconds(self) -> F32 {
 // The sky moves smoothly, and the ocean a minute at a time.
 pub fn World.advance(edit self, seconds: F64) {
   claim @ocean.seabed.builds_on(old @ocean.seabed)
+  claim @ocean.grazers.size == old @ocean.grazers.size
 
   minutes = seconds * minutes_per_second
   @part_minute += minutes
