@@ -1,3 +1,5 @@
+import ./rules/seabed { Band }
+
 test "the world opens with carbon in every pool" {
   sea = first_ocean(1, 500)
   expect sea.minute == minute
@@ -13,4 +15,33 @@ test "the old bands follow the moon, which was new about three nights ago" {
   expect new_moon.lighting.max() == units.starlight
   expect full_moon.lighting.any(light => light > 2500)
   expect full_moon.carbon() < new_moon.carbon() * 4 / 5
+}
+
+// The bands that 100,000 animals really leave under the sky of the past. They start from nothing,
+// so they're given three more days to settle in, and owe nothing to the estimate.
+fn played_past() -> List<Band> {
+  start = 3 * day + minute
+  var sea = Ocean(1, 100_000, 0, earlier_light(start))
+  while sea.seabed.bands.size < 4 + past_nights { sea.step(earlier_light(start - sea.minute - 1)) }
+  sea.seabed.bands[4..]
+}
+
+fn estimated_past() -> List<Band> {
+  var sea = first_ocean(1, 100_000)
+  while sea.seabed.bands.size < past_nights { sea.step(earlier_light(minute - sea.minute - 1)) }
+  sea.seabed.bands
+}
+
+// The estimate doesn't know where the clouds stood by day, which moves a band by several percent.
+test "each estimated band is within 10% of the one that its night leaves when it's played" {
+  set_time_limit(8m)
+  (estimated, played) = (estimated_past(), played_past())
+  for night in 0..past_nights {
+    (guess, truth) = (estimated[night], played[night])
+    expect truth.carbon() * 90 / 100 <= guess.carbon() <= truth.carbon() * 110 / 100
+    for column, light in truth.lighting { expect (guess.lighting[column] - light).abs() <= 60 }
+  }
+
+  (guessed, settled) = (estimated.sum(band => band.carbon()), played.sum(band => band.carbon()))
+  expect settled * 98 / 100 <= guessed <= settled * 102 / 100
 }

@@ -183,8 +183,9 @@ fn Ocean.estimate_night(edit self, lighting: Lighting) {
   }
 }
 
-// This curve was fitted to what 100,000 animals leave in one column.
-fn usual_sediment(light: Light) -> Size { max(2450 - max(light - starlight, 0).pow(2) / 1100, 0) }
+// This curve was fitted to what 100,000 animals leave in an average column, under the two clouds
+// that the page opens with. Those shade the algae by day, so a clear sky would leave more.
+fn usual_sediment(light: Light) -> Size { max(2050 - max(light - starlight, 0).pow(2) / 1220, 0) }
 
 fn Ocean.sunbathe(edit self, minutes: Size) {
   for _ in 0..minutes { @algae.grow(edit @air, [sunlight; column_count], edit @dice) }
