@@ -1,3 +1,5 @@
+import ./record { Night, describe }
+import ./rules/sky { CloudCount }
 import ./rules/units { column_count, hour, meter }
 
 fn run_for(edit world: World, seconds: Int) {
@@ -39,4 +41,56 @@ test "a band has the light that the sky gave each column from 21:00 until 03:00"
 
   // The light was uneven, so a column that got another's reading would show.
   expect band.lighting.any(light => light < 2000) and band.lighting.any(light => light > 3200)
+}
+
+// ## When a bright night leaves a thinner band
+
+// The page's own world, with its controls set as it opens.
+fn full_world(clouds: CloudCount, is_lamp_lit: Bool) -> World {
+  var world = World(1)
+  (world.sky.cloud_count, world.sky.is_lamp_lit) = (clouds, is_lamp_lit)
+  world
+}
+
+// Plays on until this night has been buried.
+fn night(edit world: World, number: Int) -> Night {
+  while world.ocean.seabed.bands.size < number { world.advance(0.1) }
+  Night.of(world.ocean.seabed.bands[number - 1], number - 1)
+}
+
+test "from the same dusk, a full moon leaves a thinner band than a new one, however cloudy it is" {
+  set_time_limit(8m)
+  var dark = full_world(each(0..=6), each(false, true))
+  run_for(edit dark, 60)  // This gives the clouds a day to thin the algae.
+  var bright = copy dark
+  (dark.sky.phase, bright.sky.phase) = (0, 0.5)
+
+  (moonless, moonlit) = (night(edit dark, 26), night(edit bright, 26))
+  expect moonlit.light > moonless.light + 500
+  expect 0 < moonlit.carbon < moonless.carbon * 9 / 10
+}
+
+test "under two clouds or fewer, a month's full moons leave thinner bands than all its dark nights" {
+  set_time_limit(8m)
+  var world = full_world(each(0..=2), each(false, true))
+  moonlit = [night(edit world, 25), night(edit world, 26)]
+  for number in 28..=31 {
+    dark = night(edit world, number)
+    for bright in moonlit {
+      expect bright.light > dark.light + 500
+      expect 0 < bright.carbon < dark.carbon * 9 / 10
+    }
+  }
+}
+
+test "after cloudy days there are so few algae that a dark night can leave the thinner band" {
+  set_time_limit(8m)
+  var world = full_world(6, true)
+  algae_at_first = world.ocean.algae.carbon()
+  run_for(edit world, 3 * 60)
+  expect world.ocean.algae.carbon() < algae_at_first * 3 / 4
+
+  (bright, dark) = (night(edit world, 25), night(edit world, 28))
+  expect (describe(bright.light), describe(dark.light)) == ("Moonlit", "Starlit")
+  expect dark.carbon < bright.carbon
 }

@@ -21,7 +21,7 @@ pub view CoreLog(nights: List<Night>) {
           <button class="small" on.click={@is_open = false}>"Close"</button>
         </header>
         <p>
-          "A dark night lets more animals feed, and leaves a thick, dark band. A bright one leaves a thin, pale one. Each is buried at the next nightfall."
+          "A dark night lets more animals feed, and leaves a thick, dark band. A bright one leaves a thin, pale one. But cloudy days grow fewer algae, and after those even a dark night leaves little. Each band is buried at the next nightfall."
         </p>
         <Nights nights={nights}/>
         <p>"* This was before you came, so its carbon is estimated from its light."</p>
