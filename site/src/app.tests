@@ -1,7 +1,7 @@
 import test_tabs { BrowserTab, TestColor, css, open_blank_tab, wait }
 import ./opening
 import ./picture/hunters { Fish }
-import ./picture/layout { y_of_depth }
+import ./picture/layout { ground_y, y_of_depth }
 import ./picture/scene { Scene }
 import ./world { World }
 
@@ -340,6 +340,51 @@ test "nightfall adds a row to the top of the record, and leaves the others as th
   after = tab.texts(css("tbody tr:has(.sample)"))
   expect before[0].starts_with("23*") and after[0].starts_with("24*")
   expect after[1..5] == before[..4]
+}
+
+test "with more bands than the picture keeps, each is drawn as deep as the carbon above it says" {
+  set_time_limit(20m)
+  tab = open_ocean(is_drawn: false)
+  tab.type("Clouds", "0")  // With no clouds or lamp, a band is about as thick all the way across.
+  tab.click("Lamp")
+  tab.click("Fast forward")
+  wait(2200ms + 15s * 26)
+
+  // A month goes evenly into 48 nights, so these three break the pattern.
+  for phase in ["0", "50", "0"] {
+    tab.type("Moon", phase)
+    wait(15s)
+  }
+
+  tab.click("Pause")
+  tab.click("Read the seabed")
+  rows = tab.texts(css("tbody tr:has(.sample)"))
+  tab.click("Close")
+  skip(tab, 1s)
+
+  // It's just nightfall, so nothing lies on the newest band.
+  expect tab.texts(css(".clock")) == ["Day 54, 21:00"]
+  expect rows.size == 53
+
+  var carbon_above = 0, middles = List<F64>(), pale = List<Int>()
+  for row in rows[..13] {
+    [number, light, carbon] = row.words().list() else panic("a row should have three cells")
+    y = F64(ground_y(0.5)) + F64(carbon_above + figure(carbon) / 2) / 256.0 * 0.000006
+    carbon_above += figure(carbon)
+    middles.push(y)
+    green = color_near(tab, 0.5, y).g
+    if light == "Starlit" { expect green < 85 }
+    if light == "Moonlit" and green > 100 { pale.push(figure(number)) }
+  }
+
+  expect pale == [52, 50, 49, 42, 41]
+
+  tab.set_gpu_drawing(false)
+  for age, y in middles {
+    tab.point_at(css("canvas"), 0.5 * width, y * height)
+    wait(frame)
+    expect tab.texts(css(".band-label b"))[0].starts_with("Night {53 - age}:")
+  }
 }
 
 test "the scenery has silver fish in the light, and jellyfish that glow after dark" {

@@ -25,6 +25,18 @@ pub Stratum is vector
 
 // A row for each band that's shown, with the newest first.
 pub fn buried(bed: Seabed) -> List<Stratum> {
+  claim result.size == shown_bands * column_count
+  claim every cell, stratum in result {
+    (age, column) = (cell / column_count, cell % column_count)
+    if age < bed.bands.size {
+      band = bed.bands[bed.bands.size - 1 - age]
+      identical(stratum.height, height_of(band.thickness, column))
+        and identical(stratum.light, F32(band.lighting[column]))
+    } else {
+      stratum.height == 0
+    }
+  }
+
   List.filled_by(shown_bands * column_count, cell => {
     (age, column) = (cell / column_count, cell % column_count)
     band = bed.bands.get(bed.bands.size - 1 - age) else return Stratum { height: 0, light: 0 }

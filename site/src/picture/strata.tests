@@ -11,3 +11,11 @@ test "the newest band is drawn first, and each is as high as its carbon makes it
   expect older.height == 4 * newer.height > 0
   expect missing.height == 0
 }
+
+test "a heap is spread evenly over seven columns, even across the edge, and keeps its bulk" {
+  var layer: Layer = List.filled(column_count, 0)
+  layer[1] = 16_000
+  in_units = List.filled_by(column_count, column => (height_of(layer, column) / 0.000006).round())
+  expect in_units[254..] + in_units[..5] == [1000, 2000, 3000, 4000, 3000, 2000, 1000]
+  expect in_units[5..254].all(height => height == 0)
+}

@@ -1,0 +1,21 @@
+import ../rules/units { Lighting, day }
+
+// No two nights have the same light, so a row can only match its own.
+fn light_of(night: Int) -> Lighting { [1000 + 20 * night; column_count] }
+
+test "the GPU has the newest bands, as the seabed outgrows the rows that it keeps" {
+  var sea = Ocean.with_past(1, 0, day / 2, light_of(0), List.filled_by(46, k => light_of(k + 1)))
+  var mud = Sediment()
+  for night in 47..=52 {
+    for _ in 0..day { sea.step(light_of(night)) }
+    mud.catch_up(sea)
+
+    expect mud.fresh.cells.read()[9].light == F32(light_of(night)[9])
+    rows = mud.buried.cells.read()
+    for row in 0..shown_bands {
+      shown = night - 1 - row
+      expect rows[row * column_count + 9].light
+        == if shown < 1 { 0 } else { F32(light_of(shown)[9]) }
+    }
+  }
+}
