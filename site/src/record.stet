@@ -12,8 +12,28 @@ import ./rules/units { column_count }
 pub data Night { number: Int, light: Int, carbon: Int }
 pub Night is fields.Fields
 
+spec fn Night.describes(self, band: Band, index: Int) -> Bool {
+  @number == index + 1 and @carbon == band.thickness.sum() and @light == band.lighting.sum() / 256
+}
+
 pub fn Night.of(band: Band, index: Size) -> Night {
+  claim result.describes(band, index)
+
   Night { number: index + 1, light: band.lighting.sum() / column_count, carbon: band.carbon() }
+}
+
+// A buried band never changes, so only the new ones have to be read.
+pub fn read_new_bands(edit nights: List<Night>, bands: [Band]) {
+  claim nights.size == max(old nights.size, bands.size)
+  claim every index, night in nights {
+    if index < old nights.size {
+      night == old nights[index]
+    } else {
+      night.describes(bands[index], index)
+    }
+  }
+
+  for index in nights.size..bands.size { nights.push(Night.of(bands[index], index)) }
 }
 
 pub fn Night.is_estimated(self) -> Bool { @number <= past_nights }

@@ -5,7 +5,7 @@ import graphics
 import shading { vec2 }
 import ./hand { Spot }
 import ./picture/painter { Painter }
-import ./record { Night }
+import ./record { Night, read_new_bands }
 import ./session { Request, Session, Status }
 
 // In milliseconds. Laying the panel out at every frame would cost as much as the ocean does.
@@ -71,10 +71,8 @@ task play {
 
 fn publish(current: Session) {
   @status = current.status()
-
-  // A buried band never changes, so only the new ones have to be read.
   bands = current.world.ocean.seabed.bands
-  for index in @nights.size..bands.size { @nights.push(Night.of(bands[index], index)) }
+  if @nights.size < bands.size { read_new_bands(edit @nights, bands) }
 }
 
 fn spot_of(event: PointerEvent) -> Spot {
