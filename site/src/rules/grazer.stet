@@ -4,7 +4,8 @@ import ./choice { Hunger, Visibility, choose_depth, choose_limit, starving }
 import ./dice { Dice }
 import ./pellets { Pellet, Pellets }
 import ./units {
-  Depth, Light, Lighting, Place, column_at, column_width, floor_depth, light_at, meter, slice_width,
+  Depth, Light, Lighting, Place, column_at, column_count, column_width, floor_depth, light_at,
+  meter, slice_width,
 }
 
 // `pace` is the farthest that it can rise in one turn.
@@ -122,6 +123,13 @@ fn current(depth: Depth) -> Int { 30 - depth / 70 }
 pub fn Grazer.graze(edit self, edit food: Algae, edit dice: Dice) {
   claim @gut + food.carbon() == old @gut + old food.carbon()
   claim @gut == old @gut or (@gut == old @gut + 1 and @at.depth < 120 * meter)
+
+  // It can only reach the algae in its own column, and its own ten meters of water.
+  claim every cell, stock in old food.cells {
+    food.cells[cell] == stock
+      or (cell % column_count == @at.place / column_width
+        and cell / column_count == @at.depth / (10 * meter))
+  }
 
   if @gut < full and food.bite(column_at(@at.place), @at.depth, edit dice) { @gut += 1 }
 }

@@ -1,4 +1,4 @@
-import ./units { column_count, starlight, sunlight }
+import ./units { starlight, sunlight }
 
 fn copepod(gut: Gut, meters_down: Int) -> Grazer {
   at = Position { place: 9000, depth: meters_down * meter }
