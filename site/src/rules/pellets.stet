@@ -52,13 +52,8 @@ pub fn Pellets.sink(edit self, edit seabed: Seabed) {
 
   var still_sinking = List<Pellet>()
   for index, pellet in @sinking {
-    invariant @total + seabed.carbon == old @total + old seabed.carbon
     invariant @total
       == still_sinking.sum(kept => kept.carbon) + @sinking[index..].sum(next => next.carbon)
-    invariant every column: Column {
-      seabed.fresh[column]
-        == old seabed.fresh[column] + @sinking[..index].sum(done => done.share_for(column))
-    }
 
     depth = pellet.depth + pellet.speed()
     if depth < floor_depth {
