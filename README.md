@@ -1,10 +1,10 @@
 # The Nightly Ascent
 
-A slice of ocean, 600 meters deep, holds 100,000 copepods, sea butterflies and krill. Each weighs its hunger against the chance of being seen, settles on the brightest light that it will put up with (its *limit*), and swims to match. So they rise at dusk, turn gold as they eat the algae, and dive at dawn. Their pellets sink into a seabed that keeps a band for every night: thick and dark after a dark one, thin and pale after a bright one. A day lasts a minute, and a month eight.
+A slice of ocean, 600 meters deep, holds 100,000 copepods, sea butterflies and krill. Each weighs its hunger against the chance of being seen, settles on the brightest light that it will put up with (its *limit*), and swims to match. So they rise at dusk, turn gold as they eat the algae, and dive at dawn. Their pellets sink into a seabed that keeps a band for every night: thick and dark after a dark one, thin and pale after a bright one, [unless cloudy days have thinned the algae](#when-a-bright-night-leaves-a-thinner-band). A day lasts a minute, and a month eight.
 
     stet run      # serves it at http://127.0.0.1:8080, for a browser that has WebGPU
     stet prove    # proves the rules below
-    stet test     # takes a few minutes, since it draws in software
+    stet test     # takes some minutes, since it draws in software and plays whole months
 
 ## What to try
 
@@ -18,27 +18,50 @@ The panel's sliders change the sky from the keyboard, and its buttons pause time
 
 ## The rules
 
-These are proved, for any light and any run of luck:
+### Proved
 
-- **Carbon is conserved.** The air, algae, animals, pellets and sediment always hold 1,000,000,000 whole units between them, and so do the five counts that the panel is given.
-- **Of two otherwise identical animals, the hungrier never chooses the darker limit.** It always chooses a brighter one, and in the same place it never picks a greater depth. Nor does being easier to see ever make an animal bolder.
-- **An animal chooses as well as it can.** No other limit scores better, by the formula for food and danger in choice.stet. The depth that it picks is the shallowest that's within its limit, and no higher than where it likes to feed.
+These hold for any light and any run of luck. Each says where its proof stops.
+
+- **Carbon is conserved.** The air, algae, animals, pellets and sediment always hold 1,000,000,000 whole units between them. In the status that's made for the panel, each of the five counts is what its own pool holds at that moment. Showing each in the right row is only tested.
+- **Of two otherwise identical animals, the hungrier never chooses the darker limit.** It always chooses a brighter one. In the same place it picks a shallower depth too, unless it's so dark that both pick the depth where they like to feed. Nor does being easier to see ever make an animal bolder.
+- **An animal chooses as well as it can.** No other limit scores better, by the formula for food and danger in choice.stet. The depth that it picks is the shallowest that's within its limit, in its own column's light, and no higher than where it likes to feed.
+- **An animal swims toward the depth that it picked.** Each takes a turn every ten minutes, and goes at least three quarters of the way, or else as far as it can swim, and never past it. That's give or take 2 m. It picks afresh at each turn, so it can lag behind a changing light.
 - **Buried bands keep their order and thickness,** in every column, and their record of the light too. Each nightfall adds one on top.
-- Algae are only eaten in the top 120 m, and digesting only releases a pellet at 200 m or deeper. A step never changes the number of animals.
+- **A band records its night.** In each column it holds just the pellets that landed since the last nightfall, and the average of the light that the ocean was given from 21:00 until 03:00. That leaves out the first 24 bands, which are estimated. That the ocean is given the sky's light is only tested.
+- **The bands are read in order.** Each row that's added to the table has its own band's number, carbon and average light, and the rows that are made for the picture are the newest bands, newest first. Drawing them and pointing at them are only tested.
+- **The page's ocean always has 100,000 animals.** Sending them all to the GPU is only tested.
+- An animal only feeds in the top 120 m, apart from the meal that it's given before you arrive, and no pellet is ever above 200 m. Grazing takes algae from where the animal is, digesting leaves a pellet there, and sinking takes it straight down. Those three are proved of each act, and not of a whole step.
 - No press, drag or control changes the ocean itself.
 
-These are only tested:
+### Only tested
 
-- That the carbon moves at all: algae grow in sunlight, animals swim to the depth that they picked and feed there, pellets land, and a bright night leaves a thinner band.
+- That the carbon moves at all: algae grow in sunlight, and animals do eat, breathe and release pellets.
+- That a bright night leaves a thinner band, as the next section has it.
+- That the estimated bands match played ones. A test plays those 24 nights with 100,000 animals. Each band's carbon is within 10%, and their total within 2%.
 - The light that the sun, moon, clouds and lamp give, and dragging them.
-- What the picture and the panel show. The tests look at sample pixels for each kind of thing, on a software GPU. It hasn't been run on a real one.
+- What the picture and the panel show. The tests look at sample pixels for each kind of thing, on a software GPU, and one plays on to 53 bands to find the top ones in their places. It hasn't been run on a real GPU.
+
+### Checked as it runs
+
+Indexes, overflow and the ranges of numbers are guarded wherever the compiler couldn't prove them. The proofs are about calls that return, and don't show that the page never panics.
+
+## When a bright night leaves a thinner band
+
+A band depends on how near the animals dare to come to the algae, and also on how many algae there are. Clouds darken the night, but they shade the algae by day. So the rule is about whole bands, and has conditions. These are tested with 100,000 animals under the page's own sky:
+
+- **From the same dusk,** a full moon leaves a band at least a tenth thinner than a new moon would have. That's tested on night 26, for every number of clouds, with the lamp on and off.
+- **From one night to another, it holds with two clouds or fewer,** if the sky is then left alone. The two nights of the full moon leave bands at least a tenth thinner than any of the four darkest. That's tested in the first month, with the lamp on and off.
+- **With more clouds it can fail.** Set Clouds to 6 at the start, and moonlit night 25 leaves more than starlit night 28, by when over a quarter of the algae have gone.
+
+It doesn't hold from place to place within one band, which is often thinnest near a cloud, where the algae were shaded.
 
 ## Where it isn't true to life
 
-- The first 24 nights are from before you arrive. Their bands are estimated from their light, and weren't played out.
+- The first 24 nights are from before you arrive. Their bands are estimated from their light, and weren't played out, so they lack the thin places that a cloud's shade leaves. The algae that you first see grew without clouds, so night 25 is better fed than the same night of a later month.
 - The fish and jellyfish are scenery. No grazer is eaten, born or starved.
 - The eddies are only drawn, and can show an animal up to about 45 m from its true depth. A band's thickness is drawn smoothed over seven columns, out of 256.
-- Breath goes straight back to the air, but nothing comes back out of the sediment. So after some 2,000 nights the air is empty, and the algae stop growing.
+- The picture has the fresh layer and the 47 newest bands. Older ones are only in the table, even if those above are too thin to have pressed them out of sight.
+- Breath goes straight back to the air, but nothing comes back out of the sediment. So after some 2,500 nights the air is empty, and the algae stop growing.
 
 ## The code
 
