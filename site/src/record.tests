@@ -1,4 +1,5 @@
 import shading { vec2 }
+import ./rules/sky { CloudCount, Sky }
 import ./rules/units { Lighting }
 
 test "a spot in the mud reads as the night that left it, with the newest on top" {
@@ -34,4 +35,32 @@ test "in a deep seabed, the newest 48 nights read in order, and nothing is found
   }
 
   expect night_at(Spot { at: vec2(0.5, top + 0.0001), width: 2 }, sea) is none
+}
+
+type Percent = Int where 0 <= it < 100
+
+// A source deserves the credit for a light that would be under half as bright without it.
+fn credits_fairly(light: Int, without_moon: Int, without_lamp: Int) -> Bool {
+  (word, twofold) = (describe(light).lower_ascii(), 150)
+  (is_moons, is_lamps) = (light > without_moon + twofold, light > without_lamp + twofold)
+  (is_moons or not word.contains("moon"))
+    and (is_lamps or not word.contains("lamp"))
+    and not (word.contains("star") and (is_moons or is_lamps))
+}
+
+test "under any sky, the record never credits a light to something that didn't give it" (
+  phase: Percent,
+  cloud_count: CloudCount,
+  is_lamp_lit: Bool,
+) {
+  midnight = Sky { time_of_day: 0, phase: F32(phase) / 100, cloud_count, is_lamp_lit }
+  lit = midnight.lighting()
+  moonless = Sky { ..midnight, phase: 0 }.lighting()
+  lampless = Sky { ..midnight, is_lamp_lit: false }.lighting()
+
+  for column, light in lit {
+    expect credits_fairly(light, moonless[column], lampless[column])
+  }
+
+  expect credits_fairly(lit.sum() / 256, moonless.sum() / 256, lampless.sum() / 256)
 }
