@@ -324,11 +324,11 @@ test "pointing at a band names its night, and the record lists the same carbon f
   tab.set_gpu_drawing(false)
   tab.point_at(css("canvas"), 0.5 * width, 0.86 * height + F64(pale) + 0.5)
   wait(frame)
-  expect tab.texts(css(".band-label b")) == ["Night 18: moonlit here"]
+  expect tab.texts(css(".band-label b")) == ["Night 18: bright here"]
   carbon = figure(tab.texts(css(".band-label"))[0].words().list()[4])
 
   tab.click("Read the seabed")
-  expect tab.texts(css("tbody tr")).has("18* Moonlit {carbon.with_commas()}")
+  expect tab.texts(css("tbody tr")).has("18* Bright {carbon.with_commas()}")
 }
 
 test "nightfall adds a row to the top of the record, and leaves the others as they were" {
@@ -373,8 +373,8 @@ test "with more bands than the picture keeps, each is drawn as deep as the carbo
     carbon_above += figure(carbon)
     middles.push(y)
     green = color_near(tab, 0.5, y).g
-    if light == "Starlit" { expect green < 85 }
-    if light == "Moonlit" and green > 100 { pale.push(figure(number)) }
+    if light == "Dark" { expect green < 85 }
+    if light == "Bright" and green > 100 { pale.push(figure(number)) }
   }
 
   expect pale == [52, 50, 49, 42, 41]

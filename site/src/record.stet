@@ -38,12 +38,13 @@ pub fn read_new_bands(edit nights: List<Night>, bands: [Band]) {
 
 pub fn Night.is_estimated(self) -> Bool { @number <= past_nights }
 
+// A band only knows how much light there was, and not whether the moon or the lamp gave it.
 pub table describe(light: Int) -> Str {
-  0..=1099    => "Overcast"
-  1100..=1699 => "Starlit"
+  0..=1099    => "Very dark"
+  1100..=1699 => "Dark"
   1700..=2199 => "Dim"
-  2200..=2799 => "Moonlit"
-  else        => "Lamplit"
+  2200..=2799 => "Bright"
+  else        => "Very bright"
 }
 
 // The night whose band is drawn at this spot, with the light that it had just there.

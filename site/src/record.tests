@@ -13,7 +13,7 @@ test "a spot in the mud reads as the night that left it, with the newest on top"
   )
   expect found.map(night => night?.number) == [none, 3, 2, 1, none]
   expect found.filter_map(night => night?.light).map(light => describe(light))
-    == ["Starlit", "Moonlit", "Overcast"]
+    == ["Dark", "Bright", "Very dark"]
   expect Night.of(sea.seabed.bands[1], 1).light == 2100
 }
 
@@ -35,6 +35,14 @@ test "in a deep seabed, the newest 48 nights read in order, and nothing is found
   }
 
   expect night_at(Spot { at: vec2(0.5, top + 0.0001), width: 2 }, sea) is none
+}
+
+test describe {
+  units.starlight - units.tenfold      => "Very dark"
+  units.starlight                      => "Dark"
+  units.starlight + units.tenfold      => "Dim"
+  units.full_moonlight                 => "Bright"
+  units.full_moonlight + units.tenfold => "Very bright"
 }
 
 type Percent = Int where 0 <= it < 100

@@ -98,6 +98,6 @@ test "after cloudy days there are so few algae that a dark night can leave the t
   expect world.ocean.algae.carbon() < algae_at_first * 3 / 4
 
   (bright, dark) = (night(edit world, 25), night(edit world, 28))
-  expect (describe(bright.light), describe(dark.light)) == ("Moonlit", "Starlit")
+  expect (describe(bright.light), describe(dark.light)) == ("Bright", "Dark")
   expect dark.carbon < bright.carbon
 }
