@@ -262,6 +262,18 @@ test "the controls change the sky" {
   expect hull.r > hull.b + 50
 }
 
+test "a cloud that's moved from the keyboard lifts the layer" {
+  set_time_limit(8m)
+  tab = open_ocean(is_drawn: false)
+  skip(tab, 9s)
+  expect not has_animals(tab, 0.9, 25)
+
+  tab.press_in("Cloud's place", "end")
+  for _ in 0..9 { tab.press("left") }
+  skip(tab, 3s)
+  expect has_animals(tab, 0.9, 25)
+}
+
 test "the heading says how many animals there are" {
   expect test_tabs.open_tab("/").texts(css("hgroup p"))[0].starts_with("100,000 grazers")
 }
