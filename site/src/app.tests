@@ -1,7 +1,8 @@
 import test_tabs { BrowserTab, TestColor, css, open_blank_tab, wait }
+import ./hand { Handle }
 import ./opening
 import ./picture/hunters { Fish }
-import ./picture/layout { ground_y, y_of_depth }
+import ./picture/layout { ground_y, y_of_altitude, y_of_depth }
 import ./picture/scene { Scene }
 import ./world { World }
 
@@ -272,6 +273,42 @@ test "a cloud that's moved from the keyboard lifts the layer" {
   for _ in 0..9 { tab.press("left") }
   skip(tab, 3s)
   expect has_animals(tab, 0.9, 25)
+}
+
+// Moves a thing from the panel. It returns the slider that did it, and where the thing should be.
+fn move_by_panel(tab: BrowserTab, handle: Handle) -> (Text, (F64, F64)) {
+  match handle {
+    :moon => {
+      tab.type("Moon", "23")  // That's overhead at 17:30.
+      ("Moon", (0.5, F64(y_of_altitude(1))))
+    }
+    :ship => {
+      tab.type("Ship", "40")
+      ("Ship", (0.4, 0.2))
+    }
+    :cloud(id) => {
+      tab.type("Clouds", "{id + 1}")
+      wait(frame)
+      tab.type("Cloud to move", "Cloud {id + 1}")
+      tab.type("Cloud's place", "55")
+      ("Cloud's place", (0.55, F64(y_of_altitude(opening.first_sky().clouds[id].altitude))))
+    }
+  }
+}
+
+test "whatever can be dragged has a slider for the keyboard, and the two agree on where it is" {
+  set_time_limit(8m)
+  tab = open_ocean(is_drawn: false)
+  tab.click("Pause")
+  var handles: List<Handle> = [:moon, :ship]
+  for id in 0..opening.first_sky().clouds.size { handles.push(:cloud(id)) }
+
+  for handle in handles {
+    (slider, place) = move_by_panel(tab, handle)
+    drag(tab, place, (0.94, 0.21))
+    wait(frame)
+    expect tab.value(slider) == if handle == :moon { "98" } else { "94" }
+  }
 }
 
 test "the heading says how many animals there are" {
