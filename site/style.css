@@ -31,6 +31,7 @@ aside .caption { min-height: 2lh; color: #ffe2a6; }
 
 .controls { display: grid; grid-template-columns: auto minmax(0, 1fr) 7.6rem; align-items: center; gap: 0.3rem 0.7rem; }
 .controls input[type="range"] { width: 100%; }
+.controls select { min-height: 0; padding-block: 0.1rem; background-color: var(--deep); border-color: var(--rule); }
 .controls span { color: var(--faint); white-space: nowrap; }
 
 .kind-copepod { --kind: #4fd8f2; }

@@ -311,6 +311,21 @@ test "whatever can be dragged has a slider for the keyboard, and the two agree o
   }
 }
 
+test "the cloud's slider only ever moves a cloud that's in the sky" {
+  set_time_limit(8m)
+  tab = open_ocean(is_drawn: false)
+  tab.type("Cloud to move", "Cloud 2")
+  expect tab.value("Cloud's place") == "47"
+
+  tab.type("Clouds", "1")
+  wait(frame)
+  expect tab.value("Cloud's place") == "30" and tab.texts(css(".controls option")) == ["Cloud 1"]
+
+  tab.type("Clouds", "0")
+  wait(frame)
+  expect tab.is_disabled("Cloud's place")
+}
+
 test "the heading says how many animals there are" {
   expect test_tabs.open_tab("/").texts(css("hgroup p"))[0].starts_with("100,000 grazers")
 }

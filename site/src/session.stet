@@ -4,7 +4,7 @@ import ./picture/layout { ground_y, surface_y }
 import ./record { Night, night_at }
 import ./rules/census { Census }
 import ./rules/grazer { Kind }
-import ./rules/sky { CloudCount, Sky }
+import ./rules/sky { CloudCount, CloudId, Sky }
 import ./tag { Profile, Tag }
 import ./world { World }
 
@@ -22,6 +22,7 @@ pub type Request =
   | set_pace(Pace)
   | set_phase(F32)
   | set_cloud_count(CloudCount)
+  | move_cloud(CloudId, F32)
   | move_ship(F32)
   | set_lamp(Bool)
   | tag(Kind)
@@ -52,6 +53,7 @@ pub fn Session.obey(edit self, request: Request) {
     :set_pace(pace) => @pace = pace
     :set_phase(phase) => @world.sky.phase = phase
     :set_cloud_count(count) => @world.sky.cloud_count = count
+    :move_cloud(id, x) => @world.sky.clouds[id].x = x
     :move_ship(x) => @world.sky.ship_x = x
     :set_lamp(is_lit) => @world.sky.is_lamp_lit = is_lit
     :tag(kind) => @followed = Tag.any(kind, @world.ocean)

@@ -1,6 +1,6 @@
 // The clock, and the controls for time and the sky.
 import icons { Icon }
-import ../rules/sky { CloudCount, Sky, most_clouds }
+import ../rules/sky { CloudCount, CloudId, Sky, most_clouds }
 import ../session { Pace }
 import ../stage { ask }
 import ./words
@@ -57,6 +57,8 @@ pub view SkyControls(above: Sky) {
     />
     <span>{above.cloud_count.with_noun("cloud", "clouds")}</span>
 
+    <CloudMover above={above}/>
+
     <label for="ship">"Ship"</label>
     <input
       id="ship"
@@ -76,4 +78,32 @@ pub view SkyControls(above: Sky) {
       "Lamp"
     </label>
   </section>
+}
+
+// One slider serves all the clouds, so that the panel stays the same height.
+view CloudMover(above: Sky) {
+  var wanted: CloudId = 0
+  live chosen: CloudId = if @wanted < above.cloud_count { @wanted } else { 0 }
+
+  <label for="cloud-place">"Place"</label>
+  <input
+    id="cloud-place"
+    aria-label="Cloud's place"
+    type="range"
+    min="0"
+    max="99"
+    disabled={above.cloud_count == 0}
+    value={percent(above.clouds[@chosen].x)}
+    on.input={ask(:move_cloud(@chosen, F32(value) / 100))}
+  />
+  <select
+    aria-label="Cloud to move"
+    disabled={above.cloud_count == 0}
+    value={@chosen}
+    on.change={@wanted = value}
+  >
+    for id in 0..max(above.cloud_count, 1) {
+      <option value={id}>"Cloud {id + 1}"</option>
+    }
+  </select>
 }
