@@ -171,6 +171,15 @@ test "the picture comes back if the GPU is lost and found while the tab is hidde
   expect has_animals(tab, 0.05, 275)
 }
 
+test "Pause works while the GPU is away" {
+  set_time_limit(8m)
+  tab = open_ocean(is_drawn: false)
+  tab.lose_gpu(missing_for: 1s)
+  tab.click("Pause")
+  wait(4s)
+  expect tab.texts(css(".clock")) == ["Day 25, 17:30"]
+}
+
 test "a second finger doesn't disturb the first one's drag" {
   set_time_limit(8m)
   tab = open_ocean(is_drawn: false)
