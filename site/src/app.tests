@@ -180,6 +180,32 @@ test "Pause works while the GPU is away" {
   expect tab.texts(css(".clock")) == ["Day 25, 17:30"]
 }
 
+test "nothing that the viewer does is lost, wherever in it the GPU goes" {
+  set_time_limit(8m)
+  tab = open_ocean(is_drawn: false)
+  lost_before = each(0, 2, 4)
+  for step in 0..=5 {
+    if step == lost_before { tab.lose_gpu(missing_for: 1s) }
+    match step {
+      0 => tab.click("Pause")
+      1 => tab.finger_down(css("canvas"), 0.7 * width, 0.2 * height)
+      2 => tab.finger_move(css("canvas"), 0.3 * width, 0.2 * height)
+      3 => tab.finger_up()
+      4 => for (slider, mark) in [("Moon", "75"), ("Clouds", "5"), ("Cloud's place", "60")] {
+        tab.type(slider, mark)
+      }
+      else => for button in ["Lamp", "Krill"] { tab.click(button) }
+    }
+
+    wait(frame)
+  }
+
+  wait(3s)
+  expect ["Ship", "Moon", "Clouds", "Cloud's place"].map(slider => tab.value(slider))
+    == ["30", "75", "5", "60"]
+  expect not tab.is_checked("Lamp") and tab.texts(css(".kinds [aria-pressed=true]")) == ["Krill"]
+}
+
 test "a second finger doesn't disturb the first one's drag" {
   set_time_limit(8m)
   tab = open_ocean(is_drawn: false)
