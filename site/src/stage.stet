@@ -20,7 +20,7 @@ var requests: List<Request> = []
 
 // The session belongs to `play`, which carries a request out at the next frame.
 pub fn ask(request: Request) {
-  if @has_gpu == true { @requests.push(request) }
+  if @status is not none { @requests.push(request) }
 }
 
 // A browser may take its GPU away, as after a long sleep, and then have none for a while.
@@ -47,22 +47,23 @@ task play {
 
     // A hidden tab gets no frames, so the gap is limited.
     seconds = min(now - replace(edit last_frame, now), 100.0) / 1000.0
-    if @has_gpu != true { continue }
-
-    // The GPU may have gone and come back between two frames, and a drag may have ended unheard.
-    if replace(edit @was_gpu_lost, false) {
-      artist = none
-      current.obey(:withdraw)
-    }
-
     asked = replace(edit @requests, [])
     for request in asked { current.obey(request) }
+
+    // Time stands still while there's no GPU, but the controls go on working.
+    if @has_gpu != true {
+      if not asked.is_empty() { publish(current) }
+      continue
+    }
+
     current.advance(seconds)
     if not asked.is_empty() or @status is none or now - last_published > panel_interval {
       publish(current)
       last_published = now
     }
 
+    // The GPU may have gone and come back between two frames.
+    if replace(edit @was_gpu_lost, false) { artist = none }
     graphics.resize_to_display(canvas, most_pixels: 2_500_000)
     if artist is none { artist = Painter(current.world) }
     if edit artist is some(ready) { ready.paint(canvas, current.world, current.followed?.index) }
