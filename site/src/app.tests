@@ -298,6 +298,14 @@ test "the controls change the sky" {
   expect hull.r > hull.b + 50
 }
 
+test "the ship's slider stays at its left end when it's put there" {
+  set_time_limit(8m)
+  tab = open_ocean(is_drawn: false)
+  tab.press_in("Ship", "home")
+  wait(frame)
+  expect tab.value("Ship") == "0"
+}
+
 test "a cloud that's moved from the keyboard lifts the layer" {
   set_time_limit(8m)
   tab = open_ocean(is_drawn: false)
