@@ -31,7 +31,8 @@ pub view Timepiece(minute: Size, pace: Pace, above: Sky) {
   </section>
 }
 
-fn percent(share: F32) -> Int { (share * 100).round().to_int_clamped(0, 99) }
+// The slice and the month both wrap around, so 100 is the same as 0.
+fn percent(share: F32) -> Int { (share * 100).round().to_int_clamped(0, 100) % 100 }
 
 pub view SkyControls(above: Sky) {
   <section class="controls" aria-label="Sky">
