@@ -37,6 +37,13 @@ test "the moon can be pulled under the horizon, and picked up from there again" 
   expect after_drag(spot(0.94, 0), spot(0.5, 1), above: sunk).fullness() > 0.99
 }
 
+test "the ship can be dragged and tapped while a moon that has set is behind it" {
+  passing = Sky { ..midnight, phase: 0.1, ship_x: 0.94 }
+  dragged = after_drag(spot(0.94, 0), spot(0.5, 0), above: passing)
+  expect (dragged.ship_x - 0.5).abs() < 0.001 and dragged.phase == passing.phase
+  expect not after_drag(spot(0.94, 0), spot(0.94, 0), above: passing).is_lamp_lit
+}
+
 test "a drag through empty sky or water moves nothing" {
   expect after_drag(spot(0.8, 0.58), spot(0.3, 0.5)) == midnight
   expect after_drag(spot(0.7, -2), spot(0.7, 0)) == midnight
