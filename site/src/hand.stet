@@ -28,7 +28,7 @@ pub fn Hand.is_holding(self) -> Bool { @grip is not none }
 fn bounds(handle: Handle, above: Sky, width: F32) -> (Vec2, Vec2) {
   match handle {
     :moon => (moon_point(above, width), vec2(moon_radius, moon_radius) * 1.3)
-    :ship => (vec2(above.ship_x * width, surface_y - 0.01), vec2(ship.half_length * 1.1, 0.04))
+    :ship => (vec2(above.ship_x * width, surface_y), vec2(1.1, 0.63) * ship.half_length)
     :cloud(id) => {
       outline = Outline.of(above.clouds[id], id, width)
       (outline.center, outline.half_size.max(vec2(0.03, 0.03)))
@@ -36,9 +36,9 @@ fn bounds(handle: Handle, above: Sky, width: F32) -> (Vec2, Vec2) {
   }
 }
 
-// The moon comes first, so that it can be pulled out from behind a cloud.
+// The ship is in front. The moon comes next, so that it can be pulled out from behind a cloud.
 pub fn Spot.handle(self, above: Sky) -> Handle? {
-  var handles: List<Handle> = [:moon, :ship]
+  var handles: List<Handle> = [:ship, :moon]
   for id in reverse 0..above.cloud_count { handles.push(:cloud(id)) }
   handles.first_where(handle => {
     (center, half_size) = bounds(handle, above, @width)
