@@ -1,3 +1,5 @@
+import ./picture/scene { Scene }
+import ./picture/swarm { Speck }
 import ./rules/ocean { carbon_in }
 
 test "a paused ledger counts the ocean as it stands" {
@@ -8,4 +10,16 @@ test "a paused ledger counts the ocean as it stands" {
 
   (shown, sea) = (current.status().carbon, current.world.ocean)
   expect (shown.air, shown.animals) == (sea.air, carbon_in(sea.grazers))
+}
+
+fn drawn_spot(shown: World, index: Size, width: F32) -> Spot {
+  along = swarm.progress(shown.ocean, shown.ocean.shift_of(index), F32(shown.part_minute))
+  now = Scene(shown.sky, shown.seconds(), width, 0)
+  Spot { at: Speck.of(shown.ocean.grazers[index], index).point(along, now), width }
+}
+
+test "a tap on an animal in the first screen follows that one" {
+  var current = Session(1)
+  current.obey(:press(drawn_spot(current.world, 77, 1.5)))
+  expect current.followed?.index == 77
 }
