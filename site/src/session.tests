@@ -23,3 +23,16 @@ test "a tap on an animal in the first screen follows that one" {
   current.obey(:press(drawn_spot(current.world, 77, 1.5)))
   expect current.followed?.index == 77
 }
+
+test "at any time of day and in any window, a tap follows the animal that's drawn there" {
+  set_time_limit(4m)
+  var current = Session(1)
+  for round in 0..24 {
+    current.advance(2.53)
+    for width in [F32(0.6), 1.3, 2.4] {
+      index = round * 4001
+      current.obey(:press(drawn_spot(current.world, index, width)))
+      expect current.followed?.index == index or current.hand.is_holding()
+    }
+  }
+}
