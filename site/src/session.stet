@@ -64,7 +64,7 @@ pub fn Session.obey(edit self, request: Request) {
 fn Session.press(edit self, spot: Spot) {
   @hand.press(spot, @world.sky)
   if not @hand.is_holding() and surface_y < spot.at.y < ground_y(spot.at.x / spot.width) {
-    @followed = Tag.near(spot, @world.ocean)
+    @followed = Tag.near(spot, @world)
   }
 }
 

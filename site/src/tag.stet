@@ -1,10 +1,11 @@
 // A tag on one animal, which records how deep it swims.
-import shading { vec2 }
 import ./hand { Spot }
-import ./picture/layout { y_of_depth }
+import ./picture/scene { Scene }
+import ./picture/swarm
 import ./rules/grazer { Grazer, Gut, Kind, full }
 import ./rules/ocean { Ocean }
 import ./rules/units { Depth, Lighting, day, slice_width }
+import ./world { World }
 
 const minutes_per_fix = 20
 pub const longest_track = 2 * day / minutes_per_fix
@@ -14,11 +15,12 @@ pub data Fix { depth: Depth, gut: Gut, is_day: Bool }
 // `index` is the animal's place in the ocean's list.
 pub type Tag { pub readonly index: Size, track: List<Fix> = [], next_fix: Size = 0 }
 
-// Tags the animal that's nearest to a spot in the picture.
-pub fn Tag.near(spot: Spot, sea: Ocean) -> Tag? {
+// Tags the animal that's drawn nearest to a spot in the picture.
+pub fn Tag.near(spot: Spot, shown: World) -> Tag? {
+  now = Scene(shown.sky, shown.seconds(), spot.width, 0)
   var nearest: Tag? = none, least = F32.max_value()
-  for index, animal in sea.grazers {
-    at = vec2(F32(animal.at.place) / slice_width * spot.width, y_of_depth(F32(animal.at.depth)))
+  for index in 0..shown.ocean.grazers.size {
+    at = swarm.point_of(index, shown.ocean, F32(shown.part_minute), now)
     distance = (at - spot.at).length()
     if distance < least { (nearest, least) = (Tag { index }, distance) }
   }

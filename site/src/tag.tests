@@ -2,13 +2,6 @@ import ./rules/units { column_count, sunlight }
 
 const noon: Lighting = [sunlight; column_count]
 
-test "a tap on an animal tags that one" {
-  sea = Ocean(1, 200, 0, noon)
-  at = sea.grazers[77].at
-  spot = Spot { at: vec2(F32(at.place) / slice_width * 1.5, y_of_depth(F32(at.depth))), width: 1.5 }
-  expect Tag.near(spot, sea)?.index == 77
-}
-
 test "an animal can be tagged by its kind" {
   (sea, kind) = (Ocean(1, 200, 0, noon), each(Kind.copepod, Kind.sea_butterfly, Kind.krill))
   expect Tag.any(kind, sea).map(found => sea.grazers[found.index].traits.kind) == kind

@@ -8,7 +8,7 @@ import ../rules/units { meter, slice_width }
 import ./anatomy
 import ./scene { Scene }
 import ./shapes { line }
-import ./swarm { Speck, color_of, meal_color, progress }
+import ./swarm { Speck, color_of, meal_color, point_of }
 import ./water { Water }
 
 const zoom = 7
@@ -23,10 +23,6 @@ data Lens { center: Vec2, radius: F32, focus: Vec2 }
 
 // `blur` is in the portrait's own units.
 data Portrait { speck: Speck, at: Vec2, size: F32, blur: F32, strength: F32 }
-
-fn point_of(index: Size, sea: Ocean, part_minute: F32, now: Scene) -> Vec2 {
-  Speck.of(sea.grazers[index], index).point(progress(sea, sea.shift_of(index), part_minute), now)
-}
 
 // The glass keeps to the water that the animals have left, so it sinks as they rise.
 fn Lens.new(focus: Vec2, now: Scene) -> Lens {

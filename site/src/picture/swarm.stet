@@ -109,6 +109,11 @@ pub fn Speck.point(self, along: F32, now: Scene) -> Vec2 {
   at + eddies(at, F32(Int(@kind)), now) + direction(@nearness * 900 + now.time * 0.3) * roaming
 }
 
+// Where an animal is drawn.
+pub fn point_of(index: Size, sea: Ocean, part_minute: F32, now: Scene) -> Vec2 {
+  Speck.of(sea.grazers[index], index).point(progress(sea, sea.shift_of(index), part_minute), now)
+}
+
 // Eddies gather each kind into its own drifting skeins. They die away toward the water's edges.
 fn eddies(at: Vec2, kind: F32, now: Scene) -> Vec2 {
   time = now.time * 0.3
