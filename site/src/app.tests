@@ -438,6 +438,14 @@ test "pointing at a band names its night, and the record lists the same carbon f
   expect tab.texts(css("tbody tr")).has("18* Bright {carbon.with_commas()}")
 }
 
+test "pointing at a band from before the viewer came says that it's estimated" {
+  set_time_limit(8m)
+  tab = open_ocean(is_drawn: false)
+  tab.point_at(css("canvas"), 0.5 * width, 0.9 * height)
+  wait(frame)
+  expect tab.has_text(css(".band-label"), "estimated")
+}
+
 test "nightfall adds a row to the top of the record, and leaves the others as they were" {
   set_time_limit(8m)
   tab = open_ocean(is_drawn: false)
