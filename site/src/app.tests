@@ -446,6 +446,31 @@ test "pointing at a band from before the viewer came says that it's estimated" {
   expect tab.has_text(css(".band-label"), "estimated")
 }
 
+test "down through the mud, each label agrees with the table, even on whether it's estimated" {
+  set_time_limit(8m)
+  tab = open_ocean(is_drawn: false)
+  tab.click("Fast forward")
+  wait(18s)
+  tab.click("Pause")
+  tab.click("Read the seabed")
+  rows = tab.texts(css("tbody tr:has(.sample)"))
+  tab.click("Close")
+
+  var seen = Set<Text>()
+  for step in 0..15 {
+    tab.point_at(css("canvas"), 0.35 * width, F64(ground_y(0.35)) * height + F64(2 + step * 5))
+    wait(frame)
+    label = tab.texts(css(".band-label"))[0]
+    number =
+      label.words().list()[1].replace(":", if label.contains("estimated") { "*" } else { "" })
+    row = rows.first_where(row => row.starts_with("{number} ")) else panic("no row matches the label")
+    expect label.contains(" {row.cut_last(' ').1 else ""} units")
+    seen.add(number)
+  }
+
+  expect seen.has("25") and seen.has("24*") and seen.size > 10
+}
+
 test "nightfall adds a row to the top of the record, and leaves the others as they were" {
   set_time_limit(8m)
   tab = open_ocean(is_drawn: false)
