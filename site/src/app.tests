@@ -463,7 +463,8 @@ test "down through the mud, each label agrees with the table, even on whether it
     label = tab.texts(css(".band-label"))[0]
     number =
       label.words().list()[1].replace(":", if label.contains("estimated") { "*" } else { "" })
-    row = rows.first_where(row => row.starts_with("{number} ")) else panic("no row matches the label")
+    row = rows.first_where(row => row.starts_with("{number} "))
+      else panic("no row matches the label")
     expect label.contains(" {row.cut_last(' ').1 else ""} units")
     seen.add(number)
   }

@@ -23,5 +23,6 @@ pub view BandLabel(spot: Spot, night: Night) {
     <b>"Night {night.number}: {describe(night.light).lower_ascii()} here"</b>
     <br/>
     "{night.carbon.with_commas()} units in the band"
+    if night.is_estimated() { " (estimated)" }
   </p>
 }
