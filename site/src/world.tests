@@ -65,6 +65,13 @@ fn night(edit world: World, number: Int) -> Night {
   Night.of(world.ocean.seabed.bands[number - 1], number - 1)
 }
 
+test "the first full moon leaves about as much as next month's" {
+  set_time_limit(8m)
+  var world = full_world(2, false)
+  (first, next) = (night(edit world, 25), night(edit world, 33))
+  expect next.carbon * 90 / 100 <= first.carbon <= next.carbon * 110 / 100
+}
+
 test "from the same dusk, a full moon leaves a thinner band than a new one, however cloudy it is" {
   set_time_limit(8m)
   var dark = full_world(each(0..=6), each(false, true))
