@@ -45,3 +45,33 @@ test "each estimated band is within 10% of the one that its night leaves when it
   (guessed, settled) = (estimated.sum(band => band.carbon()), played.sum(band => band.carbon()))
   expect settled * 98 / 100 <= guessed <= settled * 102 / 100
 }
+
+// `opens_at` is the minute of this ocean at which the page would open.
+fn play_until(edit sea: Ocean, end: Int, opens_at: Int) {
+  while sea.minute < end { sea.step(earlier_light(opens_at - sea.minute - 1)) }
+}
+
+fn algae_by_quarter(sea: Ocean) -> [Int; 4] {
+  var quarters = [0; 4]
+  for cell, stock in sea.algae.cells { quarters[cell % 256 / 64] += stock }
+  quarters
+}
+
+// Only whole bands are compared, since played animals have had days to crowd under the clouds.
+test "the opening ocean has its algae where a played one does, and goes on to leave the same bands" {
+  set_time_limit(8m)
+  opens_at = 4 * day + minute % day
+  var opened = first_ocean(1, 100_000), played = Ocean(1, 100_000, 0, earlier_light(opens_at))
+  play_until(edit played, opens_at, opens_at)
+  for quarter, truth in algae_by_quarter(played) {
+    expect truth * 80 / 100 <= algae_by_quarter(opened)[quarter] <= truth * 120 / 100
+  }
+
+  for days in 2..=4 {
+    play_until(edit opened, minute + days * day, minute)
+    play_until(edit played, opens_at + days * day, opens_at)
+    (some(band), some(truth)) =
+      (opened.seabed.bands.last(), played.seabed.bands.last()) else panic("both should have bands")
+    expect truth.carbon() * 95 / 100 <= band.carbon() <= truth.carbon() * 105 / 100
+  }
+}
