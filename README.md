@@ -51,13 +51,13 @@ A band depends on how near the animals dare to come to the algae, and also on ho
 
 - **From the same dusk,** a full moon leaves a band at least a tenth thinner than a new moon would have. That's tested on night 26, for every number of clouds, with the lamp on and off.
 - **From one night to another, it holds with two clouds or fewer,** if the sky is then left alone. The two nights of the full moon leave bands at least a tenth thinner than any of the four darkest. That's tested in the first month, with the lamp on and off.
-- **With more clouds it can fail.** Set Clouds to 6 at the start, and moonlit night 25 leaves more than starlit night 28, by when over a quarter of the algae have gone.
+- **With more clouds it can fail.** Set Clouds to 6 at the start, and moonlit night 25 leaves more than starlit night 28, by when over a fifth of the algae have gone.
 
 It doesn't hold from place to place within one band, which is often thinnest near a cloud, where the algae were shaded.
 
 ## Where it isn't true to life
 
-- The first 24 nights are from before you arrive. Their bands are estimated from their light, and weren't played out, so they lack the thin places that a cloud's shade leaves. The algae that you first see grew without clouds, so night 25 is better fed than the same night of a later month.
+- The first 24 nights are from before you arrive. Their bands are estimated from their light, and weren't played out, so they lack the thin places that a cloud's shade leaves. The animals start evenly spread, where played ones would have crowded under the clouds.
 - The fish and jellyfish are scenery. No grazer is eaten, born or starved.
 - The eddies are only drawn, and can show an animal up to about 45 m from its true depth. A band's thickness is drawn smoothed over seven columns, out of 256.
 - The picture has the fresh layer and the 47 newest bands. Older ones are only in the table, even if those above are too thin to have pressed them out of sight.

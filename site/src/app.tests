@@ -55,15 +55,20 @@ fn colors_down(tab: BrowserTab, x: F64, from_y: F64, to_y: F64) -> List<TestColo
 // Stray krill are reddish too, but have less green.
 fn is_amber(color: TestColor) -> Bool { color.r > 30 and color.r > color.g > color.r * 2 / 3 }
 
+// They're sparse down there, so one line of pixels can miss them all.
+fn has_pellets_near_floor(tab: BrowserTab) -> Bool {
+  [0.04, 0.05, 0.06].any(x => colors_down(tab, x, y_at(520), y_at(580)).any(is_amber))
+}
+
 test "amber pellets fall from the animals toward the floor" {
   set_time_limit(8m)
   tab = open_ocean()
   expect colors_down(tab, 0.05, y_at(390), y_at(450)).any(is_amber)
   expect colors_down(tab, 0.05, y_at(150), y_at(210)).all(color => color.r < 25)
-  expect not colors_down(tab, 0.05, y_at(520), y_at(580)).any(is_amber)
+  expect not has_pellets_near_floor(tab)
 
   skip(tab, 6s)
-  expect colors_down(tab, 0.05, y_at(520), y_at(580)).any(is_amber)
+  expect has_pellets_near_floor(tab)
 }
 
 test "the seabed has pale bands between its dark ones" {
@@ -106,9 +111,12 @@ test "the first screen has a low sun on the right, and green algae under the sur
   tab = open_ocean()
   expect color_near(tab, 0.937, 0.192).g > 240 and color_near(tab, 0.85, 0.192).g < 220
 
-  // The algae hang in wisps, with blue water between them.
-  expect colors_down(tab, 0.3, y_at(25), y_at(60))
-    .any(color => color.g > max(color.b + 20, color.r + 60))
+  // The algae hang in wisps, with blue water between them, and are thin under the cloud at 0.3.
+  is_green = [0.15, 0.3].map(
+    x => colors_down(tab, x, y_at(25), y_at(60))
+      .any(color => color.g > max(color.b + 20, color.r + 60))
+  )
+  expect is_green == [true, false]
 }
 
 test "at night the moon, the clouds, the ship and its lamp show against the dark" {
@@ -520,11 +528,16 @@ test "with more bands than the picture keeps, each is drawn as deep as the carbo
 
   expect pale == [52, 50, 49, 42, 41]
 
+  // The table only gives a band's average thickness, so this takes the median of three places.
   tab.set_gpu_drawing(false)
   for age, y in middles {
-    tab.point_at(css("canvas"), 0.5 * width, y * height)
-    wait(frame)
-    expect tab.texts(css(".band-label b"))[0].starts_with("Night {53 - age}:")
+    numbers = [F32(0.17), 0.5, 0.83].map(x => {
+      tab.point_at(css("canvas"), F64(x) * width, (y + F64(ground_y(x) - ground_y(0.5))) * height)
+      wait(frame)
+      figure(tab.texts(css(".band-label b"))[0].words().list()[1].replace(":", ""))
+    })
+
+    expect numbers.sorted()[1] == 53 - age
   }
 }
 

@@ -15,7 +15,15 @@ pub fn first_sky() -> Sky { Sky { time_of_day: F32(minute % day) / day, phase: 0
 
 pub fn first_ocean(seed: u32, population: Size) -> Ocean {
   nights = List.filled_by(past_nights, night => light_of_night(past_nights - night))
-  var sea = Ocean.with_past(seed, population, minute - warm_up, earlier_light(warm_up), nights)
+  noon = earlier_light(minute % day - 12 * hour)
+  var sea = Ocean.with_past(
+    seed,
+    population,
+    minute - warm_up,
+    earlier_light(warm_up),
+    nights,
+    daylight: noon,
+  )
   for ago in reverse 0..warm_up { sea.step(earlier_light(ago)) }
   sea
 }

@@ -102,7 +102,7 @@ test "after cloudy days there are so few algae that a dark night can leave the t
   var world = full_world(6, true)
   algae_at_first = world.ocean.algae.carbon()
   run_for(edit world, 3 * 60)
-  expect world.ocean.algae.carbon() < algae_at_first * 3 / 4
+  expect world.ocean.algae.carbon() < algae_at_first * 4 / 5
 
   (bright, dark) = (night(edit world, 25), night(edit world, 28))
   expect (describe(bright.light), describe(dark.light)) == ("Bright", "Dark")

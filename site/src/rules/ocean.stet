@@ -154,13 +154,15 @@ fn Ocean.begin_night(edit self) {
 // ## The past
 
 // An ocean that's already alive. Playing the earlier nights out would take too long, so their
-// sediment is estimated from their light. All of its carbon still comes out of the air.
+// sediment is estimated from their light, and the algae are grown in a steady `daylight`. All of
+// its carbon still comes out of the air.
 pub fn Ocean.with_past(
   seed: u32,
   population: Size,
   minute: Size,
   lighting: Lighting,
   nights: [Lighting],
+  daylight: Lighting = [sunlight; column_count],
 ) -> Ocean {
   var ocean = Ocean(seed, population, minute, lighting)
   for number, night in nights {
@@ -168,9 +170,9 @@ pub fn Ocean.with_past(
     ocean.estimate_night(night)
   }
 
-  ocean.sunbathe(5 * hour)
+  ocean.sunbathe(5 * hour, daylight)
   ocean.serve_a_meal()
-  ocean.sunbathe(5 * hour)
+  ocean.sunbathe(5 * hour, daylight)
   ocean
 }
 
@@ -187,8 +189,8 @@ fn Ocean.estimate_night(edit self, lighting: Lighting) {
 // that the page opens with. Those shade the algae by day, so a clear sky would leave more.
 fn usual_sediment(light: Light) -> Size { max(2050 - max(light - starlight, 0).pow(2) / 1220, 0) }
 
-fn Ocean.sunbathe(edit self, minutes: Size) {
-  for _ in 0..minutes { @algae.grow(edit @air, [sunlight; column_count], edit @dice) }
+fn Ocean.sunbathe(edit self, minutes: Size, daylight: Lighting) {
+  for _ in 0..minutes { @algae.grow(edit @air, daylight, edit @dice) }
 }
 
 fn Ocean.serve_a_meal(edit self) {
