@@ -37,6 +37,15 @@ test "in a deep seabed, the newest 48 nights read in order, and nothing is found
   expect night_at(Spot { at: vec2(0.5, top + 0.0001), width: 2 }, sea) is none
 }
 
+test "old bands stay in the picture under a lamp that's kept in one place for 50 nights" {
+  var lamplit: Lighting = [1500; column_count]
+  lamplit[48..80].fill(4000)
+  nights: List<Lighting> =
+    List.filled_by(74, k => if k < 24 { [1500; column_count] } else { lamplit })
+  sea = Ocean.with_past(1, 0, 0, lamplit, nights)
+  expect night_at(Spot { at: vec2(0.5, ground_y(0.25) + 0.005), width: 2 }, sea)?.number == 24
+}
+
 test describe {
   units.starlight - units.tenfold      => "Very dark"
   units.starlight                      => "Dark"
