@@ -9,6 +9,19 @@ pub const shown_bands = 48
 
 const height_of_a_unit: F32 = 0.000006
 
+// This much carbon in a column reaches from the highest ground to the bottom of the picture.
+const carbon_in_sight = 35_000
+
+// Each band that's drawn can cost every pixel of mud a step.
+const most_in_sight = 256
+
+// The newest `count` bands press all the older ones out of the picture, in every column.
+spec fn hide_the_rest(bed: Seabed, count: Int) -> Bool {
+  0 <= count <= bed.bands.size and every column: Column {
+    bed.bands[bed.bands.size - count..].sum(band => band.thickness[column]) >= carbon_in_sight
+  }
+}
+
 // Neighboring columns are blended, since pellets land at random and would make the edges ragged.
 pub fn height_of(layer: Layer, column: Column) -> F32 {
   var blend: F32 = 0
@@ -26,6 +39,8 @@ pub Stratum is vector
 // A row for each band that's shown, with the newest first.
 pub fn buried(bed: Seabed) -> List<Stratum> {
   claim result.size == shown_bands * column_count
+  spec rows = result.size / column_count
+  claim rows >= min(bed.bands.size, most_in_sight) or hide_the_rest(bed, rows)
   claim every cell, stratum in result {
     (age, column) = (cell / column_count, cell % column_count)
     if age < bed.bands.size {
