@@ -3,7 +3,7 @@ import fields
 import ./hand { Spot }
 import ./opening { past_nights }
 import ./picture/layout { ground_y }
-import ./picture/strata { height_of, shown_bands }
+import ./picture/strata { bands_in_sight, height_of }
 import ./rules/ocean { Ocean }
 import ./rules/seabed { Band }
 import ./rules/units { column_count }
@@ -56,7 +56,7 @@ pub fn night_at(spot: Spot, sea: Ocean) -> Night? {
   column = (x * column_count).to_int_clamped(0, column_count - 1)
   buried = sea.seabed.bands
   fresh = Band { thickness: sea.seabed.fresh, lighting: sea.night_light.average() }
-  for index in reverse max(buried.size + 1 - shown_bands, 0)..=buried.size {
+  for index in reverse buried.size - bands_in_sight(sea.seabed)..=buried.size {
     band = buried.get(index) else fresh
     below -= height_of(band.thickness, column)
     if below < 0 {

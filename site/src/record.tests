@@ -17,14 +17,15 @@ test "a spot in the mud reads as the night that left it, with the newest on top"
   expect Night.of(sea.seabed.bands[1], 1).light == 2100
 }
 
-test "in a deep seabed, the newest 48 nights read in order, and nothing is found below them" {
+test "in a deep seabed, the nights read in order, all the way to the bottom of the picture" {
   count = each(47, 48, 49, 50, 120)
   nights: List<Lighting> = List.filled_by(count, k => [2500 + k * 37 % 400; column_count])
   sea = Ocean.with_past(1, 0, 0, nights[0], nights)
   layers = sea.seabed.bands.map(band => band.thickness) + [sea.seabed.fresh]
 
   var top = ground_y(0.25)
-  for index in reverse max(count - 48, 0)..count {
+  for index in reverse 0..count {
+    if top > 1 { break }
     bottom = top + height_of(layers[index], 64)
     for y in [top + 0.0001, bottom - 0.0001] {
       expect night_at(Spot { at: vec2(0.5, y), width: 2 }, sea)
@@ -34,7 +35,7 @@ test "in a deep seabed, the newest 48 nights read in order, and nothing is found
     top = bottom
   }
 
-  expect night_at(Spot { at: vec2(0.5, top + 0.0001), width: 2 }, sea) is none
+  expect top > 1
 }
 
 test "old bands stay in the picture under a lamp that's kept in one place for 50 nights" {

@@ -6,16 +6,17 @@ import ../rules/ocean { Ocean }
 import ../rules/units { column_count }
 import ./layout { floor_y, ground_y }
 import ./scene { Scene, billow }
-import ./strata { Stratum, color_of_night, shown_bands }
+import ./strata { Stratum, color_of_night }
+
+const nothing = Stratum { height: 0, light: 0 }
 
 // `buried` was made when the seabed had `band_count` bands.
 pub type Sediment { fresh: Grid<Stratum>, buried: Grid<Stratum>, band_count: Size = 0 }
 
 pub fn Sediment.new() -> Sediment {
-  nothing = Stratum { height: 0, light: 0 }
   Sediment {
     fresh: Grid.filled(column_count, 1, nothing),
-    buried: Grid.filled(column_count, shown_bands, nothing),
+    buried: Grid.filled(column_count, 1, nothing),
   }
 }
 
@@ -27,7 +28,9 @@ pub fn Sediment.catch_up(edit self, sea: Ocean) {
   }))
 
   if @band_count == sea.seabed.bands.size { return }
-  @buried.cells = gpu.Buffer.of(strata.buried(sea.seabed))
+  cells = strata.buried(sea.seabed)
+  @buried = Grid.filled(column_count, cells.size / column_count, nothing)
+  @buried.cells = gpu.Buffer.of(cells)
   @band_count = sea.seabed.bands.size
 }
 
@@ -52,7 +55,7 @@ fn blend(a: Stratum, b: Stratum, share: F32) -> Stratum { a + (b - a) * share }
 fn Sediment.bands_at(self, x: F32, below: F32, now: Scene) -> Rgb {
   var color = black, bottom: F32 = 0, covered: F32 = 0
   var stratum = @fresh.sample(vec2(x, 0.5), blend)
-  for row in 0..shown_bands {
+  for row in 0..=@buried.height {
     bottom += stratum.height
     covering = now.coverage(below - bottom)
 
@@ -61,7 +64,7 @@ fn Sediment.bands_at(self, x: F32, below: F32, now: Scene) -> Rgb {
     color += color_of_night(stratum.light) * (parting * (covering - covered))
     covered = covering
     if covered >= 1 { break }
-    stratum = @buried.sample(vec2(x, (F32(row) + 0.5) / shown_bands), blend)
+    stratum = @buried.sample(vec2(x, (F32(row) + 0.5) / F32(@buried.height)), blend)
   }
 
   color + rgb(0.03, 0.025, 0.035) * (1 - covered)

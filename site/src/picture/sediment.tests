@@ -12,10 +12,13 @@ test "the GPU has the newest bands, as the seabed outgrows the rows that it keep
 
     expect mud.fresh.cells.read()[9].light == F32(light_of(night)[9])
     rows = mud.buried.cells.read()
-    for row in 0..shown_bands {
-      shown = night - 1 - row
-      expect rows[row * column_count + 9].light
-        == if shown < 1 { 0 } else { F32(light_of(shown)[9]) }
+    for row in 0..mud.buried.height {
+      expect rows[row * column_count + 9].light == F32(light_of(night - 1 - row)[9])
     }
+
+    // The oldest are left out, and the rest fill the picture.
+    expect mud.buried.height < sea.seabed.bands.size
+    expect List.filled_by(mud.buried.height, row => rows[row * column_count + 9].height).sum()
+      > 0.205
   }
 }

@@ -4,9 +4,6 @@ import shading { Rgb, rgb, smoothstep }
 import ../rules/seabed { Layer, Seabed }
 import ../rules/units { Column, column_count }
 
-// Older bands than these have sunk out of sight.
-pub const shown_bands = 48
-
 const height_of_a_unit: F32 = 0.000006
 
 // This much carbon in a column reaches from the highest ground to the bottom of the picture.
@@ -20,6 +17,26 @@ spec fn hide_the_rest(bed: Seabed, count: Int) -> Bool {
   0 <= count <= bed.bands.size and every column: Column {
     bed.bands[bed.bands.size - count..].sum(band => band.thickness[column]) >= carbon_in_sight
   }
+}
+
+// How many of the newest bands are drawn. Where they're thin, it takes more to fill the picture.
+pub fn bands_in_sight(bed: Seabed) -> Size {
+  claim result == min(bed.bands.size, most_in_sight) or hide_the_rest(bed, result)
+
+  most = min(bed.bands.size, most_in_sight)
+  var piles = [0; column_count]
+  for count in 0..most {
+    invariant every column: Column {
+      piles[column] == bed.bands[bed.bands.size - count..].sum(band => band.thickness[column])
+    }
+
+    if piles.all(pile => pile >= carbon_in_sight) { return count }
+    for column, carbon in bed.bands[bed.bands.size - 1 - count].thickness {
+      piles[column] += carbon
+    }
+  }
+
+  most
 }
 
 // Neighboring columns are blended, since pellets land at random and would make the edges ragged.
@@ -38,23 +55,17 @@ pub Stratum is vector
 
 // A row for each band that's shown, with the newest first.
 pub fn buried(bed: Seabed) -> List<Stratum> {
-  claim result.size == shown_bands * column_count
-  spec rows = result.size / column_count
-  claim rows >= min(bed.bands.size, most_in_sight) or hide_the_rest(bed, rows)
+  claim result.size == bands_in_sight(bed) * column_count
   claim every cell, stratum in result {
     (age, column) = (cell / column_count, cell % column_count)
-    if age < bed.bands.size {
-      band = bed.bands[bed.bands.size - 1 - age]
-      identical(stratum.height, height_of(band.thickness, column))
-        and identical(stratum.light, F32(band.lighting[column]))
-    } else {
-      stratum.height == 0
-    }
+    band = bed.bands[bed.bands.size - 1 - age]
+    identical(stratum.height, height_of(band.thickness, column))
+      and identical(stratum.light, F32(band.lighting[column]))
   }
 
-  List.filled_by(shown_bands * column_count, cell => {
+  List.filled_by(bands_in_sight(bed) * column_count, cell => {
     (age, column) = (cell / column_count, cell % column_count)
-    band = bed.bands.get(bed.bands.size - 1 - age) else return Stratum { height: 0, light: 0 }
+    band = bed.bands[bed.bands.size - 1 - age]
     Stratum { height: height_of(band.thickness, column), light: F32(band.lighting[column]) }
   })
 }
