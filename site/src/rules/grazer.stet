@@ -120,16 +120,16 @@ pub fn Grazer.swim(edit self, lighting: Lighting, edit dice: Dice) {
 // The surface flows to the right, and the deep water flows back.
 fn current(depth: Depth) -> Int { 30 - depth / 70 }
 
+// It can only reach the algae in its own column, and its own ten meters of water.
+pub spec fn Grazer.can_reach(self, cell: Int) -> Bool {
+  cell % column_count == @at.place / column_width
+    and cell / column_count == @at.depth / (10 * meter)
+}
+
 pub fn Grazer.graze(edit self, edit food: Algae, edit dice: Dice) {
   claim @gut + food.carbon() == old @gut + old food.carbon()
   claim @gut == old @gut or (@gut == old @gut + 1 and @at.depth < 120 * meter)
-
-  // It can only reach the algae in its own column, and its own ten meters of water.
-  claim every cell, stock in old food.cells {
-    food.cells[cell] == stock
-      or (cell % column_count == @at.place / column_width
-        and cell / column_count == @at.depth / (10 * meter))
-  }
+  claim every cell, stock in old food.cells { food.cells[cell] == stock or @can_reach(cell) }
 
   if @gut < full and food.bite(column_at(@at.place), @at.depth, edit dice) { @gut += 1 }
 }

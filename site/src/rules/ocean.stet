@@ -3,7 +3,7 @@ import ./algae { Algae }
 import ./dice { Dice }
 import ./grazer { Grazer }
 import ./light_meter { LightMeter }
-import ./pellets { Pellets }
+import ./pellets { Pellet, Pellets }
 import ./seabed { Seabed }
 import ./units { Column, Light, Lighting, column_count, day, hour, meter, starlight, sunlight }
 
@@ -74,6 +74,25 @@ spec fn took_turn(before: Grazer, after: Grazer, lighting: Lighting) -> Bool {
     and after.swam_toward(Grazer { ..before, gut: after.gut }.goal(lighting))
 }
 
+// The earlier pellets are all still there, and any others are where one of these animals is.
+spec fn has_only_gained(pellets: [Pellet], earlier: [Pellet], animals: [Grazer]) -> Bool {
+  pellets.size >= earlier.size and every index, pellet in pellets {
+    if index < earlier.size {
+      pellet == earlier[index]
+    } else {
+      any animal in animals {
+        animal.at.place == pellet.place and animal.at.depth == pellet.depth
+      }
+    }
+  }
+}
+
+spec fn is_only_grazed(food: Algae, earlier: Algae, animals: [Grazer]) -> Bool {
+  every cell, stock in earlier.cells {
+    food.cells[cell] >= stock or any animal in animals { animal.can_reach(cell) }
+  }
+}
+
 // Lets a minute pass under this light.
 pub fn Ocean.step(edit self, lighting: Lighting) {
   // Buried bands keep their order and thickness, and each nightfall adds one.
@@ -91,6 +110,12 @@ pub fn Ocean.step(edit self, lighting: Lighting) {
       @seabed.fresh[column] == settled
     }
   }
+
+  // A pellet starts at an animal, and goes straight down with all of its carbon until it lands.
+  claim has_only_gained(@pellets.sinking, (old @pellets).after_a_minute(), old @grazers)
+
+  // Algae only get fewer where there's an animal to eat them.
+  claim is_only_grazed(@algae, old @algae, old @grazers)
 
   // The meter reads each minute from 21:00 until 03:00, and the next band gets its average.
   claim if @minute % day == 21 * hour {
@@ -128,6 +153,8 @@ fn Ocean.take_turns(edit self, shift: Shift, lighting: Lighting) {
   for index in first..end {
     invariant @air + @algae.carbon() + carbon_in(@grazers) + @pellets.carbon() + @seabed.carbon
       == all_carbon
+    invariant has_only_gained(@pellets.sinking, old @pellets.sinking, old @grazers)
+    invariant is_only_grazed(@algae, old @algae, old @grazers)
     invariant every other, before in old @grazers {
       if first <= other < index {
         took_turn(before, @grazers[other], lighting)

@@ -8,7 +8,11 @@ pub type Load = Int where 1 <= it <= heaviest
 pub data Pellet { place: Place, depth: Depth, carbon: Load }
 
 // How far it sinks in a minute. Heavy ones are faster, and its place stands in for its shape.
-pub fn Pellet.speed(self) -> Depth { 7 + @carbon + @place % 4 }
+pub fn Pellet.speed(self) -> Depth {
+  claim result > 0
+
+  7 + @carbon + @place % 4
+}
 
 spec fn Pellet.is_landing(self) -> Bool { @depth + @speed() >= floor_depth }
 
@@ -29,6 +33,13 @@ spec fn Pellet.share_for(self, column: Column) -> Int {
   if @is_landing() and @place / column_width == column { @carbon } else { 0 }
 }
 
+// The pellets that don't land go straight down.
+pub spec fn Pellets.after_a_minute(self) -> [Pellet] {
+  @sinking
+    .filter(pellet => not pellet.is_landing())
+    .map(pellet => Pellet { ..pellet, depth: min(pellet.depth + pellet.speed(), floor_depth) })
+}
+
 pub fn Pellets.release(edit self, pellet: Pellet) {
   proved require pellet.depth >= 200 * meter
   claim @sinking == old @sinking + [pellet]
@@ -45,10 +56,7 @@ pub fn Pellets.sink(edit self, edit seabed: Seabed) {
     seabed.fresh[column] == old seabed.fresh[column] + (old self).landing_in(column)
   }
 
-  // The others go straight down.
-  claim @sinking == (old @sinking)
-    .filter(pellet => not pellet.is_landing())
-    .map(pellet => Pellet { ..pellet, depth: min(pellet.depth + pellet.speed(), floor_depth) })
+  claim @sinking == (old self).after_a_minute()
 
   var still_sinking = List<Pellet>()
   for index, pellet in @sinking {
