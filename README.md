@@ -14,7 +14,7 @@ A slice of ocean, 600 meters deep, holds 100,000 copepods, sea butterflies and k
 - **Tap the water** to follow one animal through a lens, and compare its choice with a starving twin's and a full one's.
 - **Point at a band** to see which night left it, or press *Read the seabed* for them all.
 
-The panel's sliders change the sky from the keyboard, and its buttons pause time or run it fast.
+The panel's sliders move the moon, each cloud and the ship from the keyboard, and its buttons pause time or run it fast. Nothing is saved, so a reload starts again from day 25.
 
 ## The rules
 
@@ -28,9 +28,9 @@ These hold for any light and any run of luck. Each says where its proof stops.
 - **An animal swims toward the depth that it picked.** Each takes a turn every ten minutes, and goes at least three quarters of the way, or else as far as it can swim, and never past it. That's give or take 2 m. It picks afresh at each turn, so it can lag behind a changing light.
 - **Buried bands keep their order and thickness,** in every column, and their record of the light too. Each nightfall adds one on top.
 - **A band records its night.** In each column it holds just the pellets that landed since the last nightfall, and the average of the light that the ocean was given from 21:00 until 03:00. That leaves out the first 24 bands, which are estimated. That the ocean is given the sky's light is only tested.
-- **The bands are read in order.** Each row that's added to the table has its own band's number, carbon and average light, and the rows that are made for the picture are the newest bands, newest first. Drawing them and pointing at them are only tested.
+- **The bands are read in order.** Each row that's added to the table has its own band's number, carbon and average light, and the rows that are made for the picture are the newest bands, newest first. Of the newest 256, a band is only left out if it's under 35,000 units in every column. That this puts it out of sight is only tested, as are drawing the bands and pointing at them.
 - **The page's ocean always has 100,000 animals.** Sending them all to the GPU is only tested.
-- An animal only feeds in the top 120 m, apart from the meal that it's given before you arrive, and no pellet is ever above 200 m. Grazing takes algae from where the animal is, digesting leaves a pellet there, and sinking takes it straight down. Those three are proved of each act, and not of a whole step.
+- An animal only feeds in the top 120 m, apart from the meal that it's given before you arrive, and no pellet is ever above 200 m. Algae only get fewer where there's an animal. A pellet starts at an animal, and goes straight down every minute, with all of its carbon, until it lands. That a meal comes out of the algae, and a pellet out of the animal's own gut, is proved of each act, and not of a whole step.
 - No press, drag or control changes the ocean itself.
 
 ### Only tested
@@ -38,6 +38,7 @@ These hold for any light and any run of luck. Each says where its proof stops.
 - That the carbon moves at all: algae grow in sunlight, and animals do eat, breathe and release pellets.
 - That a bright night leaves a thinner band, as the next section has it.
 - That the estimated bands match played ones. A test plays those 24 nights with 100,000 animals. Each band's carbon is within 10%, and their total within 2%.
+- That the ocean which you first see goes on as a played one would. Its next three bands are within 5%.
 - The light that the sun, moon, clouds and lamp give, and dragging them.
 - What the picture and the panel show. The tests look at sample pixels for each kind of thing, on a software GPU, and one plays on to 53 bands to find the top ones in their places. It hasn't been run on a real GPU.
 
@@ -58,9 +59,10 @@ It doesn't hold from place to place within one band, which is often thinnest nea
 ## Where it isn't true to life
 
 - The first 24 nights are from before you arrive. Their bands are estimated from their light, and weren't played out, so they lack the thin places that a cloud's shade leaves. The animals start evenly spread, where played ones would have crowded under the clouds.
+- Under a cloud, the hungriest can still be among the algae at sunrise: on the first morning, 2% of the animals with two clouds, and 6% with six.
 - The fish and jellyfish are scenery. No grazer is eaten, born or starved.
-- The eddies are only drawn, and can show an animal up to about 45 m from its true depth. A band's thickness is drawn smoothed over seven columns, out of 256.
-- The picture has the fresh layer and the 47 newest bands. Older ones are only in the table, even if those above are too thin to have pressed them out of sight.
+- The eddies are only drawn, and an animal is drawn up to one turn behind, so it can show some 55 m from its true depth. A band's thickness is drawn smoothed over seven columns, out of 256.
+- The picture has the fresh layer and at most 256 bands. Older ones are only in the table, even if those above are too thin to have pressed them out of sight, as under a lamp that's held still.
 - Breath goes straight back to the air, but nothing comes back out of the sediment. So after some 2,500 nights the air is empty, and the algae stop growing.
 
 ## The code
