@@ -26,6 +26,7 @@ pub fn Algae.carbon(self) -> Int { @cells.sum() }
 // Grows for a minute.
 pub fn Algae.grow(edit self, edit air: Size, lighting: Lighting, edit dice: Dice) {
   claim air + @carbon() == old air + old @carbon()
+  claim every cell, stock in old @cells { @cells[cell] >= stock }
 
   for cell in 0..row_count * column_count {
     invariant air + @cells.sum() == old air + old @cells.sum()

@@ -149,10 +149,19 @@ pub fn Ocean.step(edit self, lighting: Lighting) {
 }
 
 fn Ocean.take_turns(edit self, shift: Shift, lighting: Lighting) {
+  claim has_only_gained(@pellets.sinking, old @pellets.sinking, old @grazers)
+  claim is_only_grazed(@algae, old @algae, old @grazers)
+  claim @grazers.size == old @grazers.size
+  claim every index, before in old @grazers {
+    if @is_in_shift(index, shift) {
+      took_turn(before, @grazers[index], lighting)
+    } else {
+      @grazers[index] == before
+    }
+  }
+
   (first, end) = @bounds_of(shift)
   for index in first..end {
-    invariant @air + @algae.carbon() + carbon_in(@grazers) + @pellets.carbon() + @seabed.carbon
-      == all_carbon
     invariant has_only_gained(@pellets.sinking, old @pellets.sinking, old @grazers)
     invariant is_only_grazed(@algae, old @algae, old @grazers)
     invariant every other, before in old @grazers {
