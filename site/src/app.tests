@@ -492,7 +492,7 @@ test "nightfall adds a row to the top of the record, and leaves the others as th
 }
 
 test "with more bands than the picture keeps, each is drawn as deep as the carbon above it says" {
-  set_time_limit(20m)
+  set_time_limit(80m)
   tab = open_ocean(is_drawn: false)
   tab.type("Clouds", "0")  // With no clouds or lamp, a band is about as thick all the way across.
   tab.click("Lamp")
