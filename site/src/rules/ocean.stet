@@ -162,6 +162,9 @@ fn Ocean.take_turns(edit self, shift: Shift, lighting: Lighting) {
 
   (first, end) = @bounds_of(shift)
   for index in first..end {
+    // Carbon is conserved because each animal's turn conserves it.
+    invariant @air + @algae.carbon() + carbon_in(@grazers) + @pellets.carbon() + @seabed.carbon
+      == all_carbon
     invariant has_only_gained(@pellets.sinking, old @pellets.sinking, old @grazers)
     invariant is_only_grazed(@algae, old @algae, old @grazers)
     invariant every other, before in old @grazers {
