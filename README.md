@@ -14,7 +14,18 @@ A slice of ocean, 600 meters deep, holds 100,000 copepods, sea butterflies and k
 - **Tap the water** to follow one animal through a lens, and compare its choice with a starving twin's and a full one's.
 - **Point at a band** to see which night left it, or press *Read the seabed* for them all.
 
-The panel's sliders move the moon, each cloud and the ship from the keyboard, and its buttons pause time or run it fast. Nothing is saved, so a reload starts again from day 25.
+The panel's sliders move the moon, each cloud and the ship from the keyboard, and its buttons pause time or run it fast. Nothing is saved, so a reload starts again from day 25, and it isn't meant to run for days. Only a pointer reaches a band's light at one spot, the fresh layer's carbon, or one chosen animal.
+
+## A fair test
+
+*Fair test*, at the foot of the panel, plays two copies of the ocean under skies that the class chooses, to see what the moon, the clouds or the lamp do to the carbon that's buried.
+
+- **Setting it up.** Sides A and B each have a moon, 0 to 6 clouds and the lamp on or off, and both run for 1 to 4 nights. The page names what differs. It warns if several things do, and says so if none does, but will run either.
+- **Running it.** Both sides start from the ocean as it stands when *Run* is pressed. Their skies apply at once, and are held: the sun and moon rise and set, but the phase stays, and the clouds and ship stay where they were. The test's nights are the next to begin, so at 21:00 or later that night doesn't count. It ends when its last band is buried.
+- **Meanwhile** the picture and controls go on working, and nothing that's done with them reaches the test. Nor does the test change the ocean on the screen, its sky or its record. One test runs at a time, and *Cancel* keeps nothing of it, not even a number.
+- **The result** gives each night's light, the algae's carbon at 21:00, the animals' average depth at midnight, and its band's carbon. It draws each side's bands at one scale, and charts their depth at each hour from the start.
+- **Its sentence** compares B's total with A's, to the nearest percent of A's, with a half rounded up. Totals that are equal, or under 2% of A's apart, are about the same. If only B buried any, it gives B's units.
+- **Finished tests** are numbered from 1, and can be reopened until a reload. *Download* saves them all as one CSV file, in order of test, side and night.
 
 ## The rules
 
