@@ -12,7 +12,7 @@ import ./rules/units { column_count }
 pub data Night { number: Int, light: Int, carbon: Int }
 pub Night is fields.Fields
 
-spec fn Night.describes(self, band: Band, index: Int) -> Bool {
+pub spec fn Night.describes(self, band: Band, index: Int) -> Bool {
   @number == index + 1 and @carbon == band.thickness.sum() and @light == band.lighting.sum() / 256
 }
 
