@@ -11,6 +11,8 @@ pub table Moon  | label: Str      | phase: F32 {
 // One side's choice of sky.
 pub data Setting { moon: Moon, clouds: CloudCount = 0, is_lamp_lit: Bool = false }
 
+pub fn Setting.lamp_word(self) -> Text { if @is_lamp_lit { "on" } else { "off" } }
+
 // The clouds and the ship stay where they are in `above`.
 pub fn Setting.applied_to(self, above: Sky) -> Sky {
   claim identical(result.phase, @moon.phase)
