@@ -31,7 +31,7 @@ aside .caption { min-height: 2lh; color: #ffe2a6; }
 
 .controls { display: grid; grid-template-columns: auto minmax(0, 1fr) 7.6rem; align-items: center; gap: 0.3rem 0.7rem; }
 .controls input[type="range"] { width: 100%; }
-.controls select { min-height: 0; padding-block: 0.1rem; background-color: var(--deep); border-color: var(--rule); }
+aside select { min-height: 0; padding-block: 0.1rem; background-color: var(--deep); border-color: var(--rule); }
 .controls span { color: var(--faint); white-space: nowrap; }
 
 .kind-copepod { --kind: #4fd8f2; }
@@ -61,6 +61,18 @@ aside .verdict { min-height: 3lh; }
 .core-log :is(table, thead, tbody, tr, th, td) { background: var(--deep); border-color: var(--rule); box-shadow: none; }
 .core-log p { margin-block: 0.6rem; }
 .sample { display: inline-block; width: 1.6rem; margin-left: 0.5rem; vertical-align: middle; }
+
+/* The fair test */
+
+.sides { display: grid; grid-template-columns: 1rem minmax(0, 1fr) 4.2rem auto; align-items: center; gap: 0.3rem 0.6rem; margin-top: 0.5rem; }
+.sides > div { display: grid; grid-column: 1 / -1; grid-template-columns: subgrid; align-items: center; }
+.side-names { color: var(--faint); }
+aside .fairness { min-height: 2lh; color: var(--ink); }
+aside .unfair { padding-left: 0.5rem; border-left: 3px solid; color: #ffc95c; }
+.launch { display: grid; grid-template-columns: repeat(3, 1fr); gap: 0.5rem; margin-top: 0.35rem; }
+.test-progress { display: flex; align-items: center; gap: 0.5rem; min-height: 1lh; margin-top: 0.5rem; }
+.test-progress p { margin: 0; }
+.test-progress progress { flex: 1; min-width: 0; }
 
 /* On a narrow screen, the panel goes under the ocean. */
 @media (max-width: 46rem) {

@@ -2,6 +2,7 @@
 import widgets/tooltips { Tooltips }
 import ./panel/controls { SkyControls, Timepiece }
 import ./panel/core_log { CoreLog }
+import ./panel/fair_test { FairTest }
 import ./panel/field_notes { FieldNotes }
 import ./panel/labels { BandLabel, DepthScale }
 import ./panel/ledger { Ledger }
@@ -27,6 +28,7 @@ view Page() {
           "{full_population.with_commas()} grazers weigh their hunger against being seen. "
           <b>"Drag the moon, a cloud or the ship,"</b>
           " and watch them answer."
+          if stage.status is not none { " Or " <a href="#fair-test">"run a fair test"</a> "." }
         </p>
       </hgroup>
       if stage.status is some(status) {
@@ -35,6 +37,7 @@ view Page() {
         <FieldNotes followed={status.followed}/>
         <Ledger carbon={status.carbon}/>
         <CoreLog nights={stage.nights}/>
+        <FairTest/>
       }
     </aside>
     <Tooltips/>

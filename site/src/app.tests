@@ -1,4 +1,4 @@
-import test_tabs { BrowserTab, TestColor, css, open_blank_tab, wait }
+import test_tabs { BrowserTab, TestColor, becomes_true, css, open_blank_tab, wait }
 import ./hand { Handle }
 import ./opening
 import ./picture/hunters { Fish }
@@ -580,4 +580,83 @@ test "the followed animal's track climbs through the dusk" {
   fixes = tab.bounding_boxes(css(".track circle:not(.meal)"))
   expect fixes.size == 11
   expect fixes[10].x > fixes[0].x and fixes[10].y < fixes[0].y - 10.0
+}
+
+// ## The fair test
+
+fn open_paused() -> BrowserTab {
+  tab = open_ocean(is_drawn: false)
+  tab.click("Pause")
+  wait(frame)
+  tab
+}
+
+fn choose(tab: BrowserTab, side: Str, moon: Str, clouds: Int, is_lamp_lit: Bool) {
+  tab.type("{side}'s moon", moon)
+  tab.type("{side}'s clouds", "{clouds}")
+  if tab.is_checked("{side}'s lamp") != is_lamp_lit { tab.click("{side}'s lamp") }
+}
+
+fn wait_for_test(tab: BrowserTab, number: Int) {
+  expect becomes_true(10s, () => tab.is_visible("Test {number} is finished."))
+}
+
+fn run_test(tab: BrowserTab, number: Int) {
+  tab.click("Run")
+  wait_for_test(tab, number)
+}
+
+// All that the panel and the seabed's record say about the ocean on the screen.
+fn ocean_shown(tab: BrowserTab) -> List<Text> {
+  tab.click("Read the seabed")
+  rows = tab.texts(css("tbody tr:has(.sample)"))
+  tab.click("Close")
+  tab.click("Pause")  // This has the panel made afresh.
+  wait(frame)
+  rows
+    + tab.texts(css(".clock, .controls > span, .ledger .units, .verdict"))
+    + ["Moon", "Clouds", "Cloud's place", "Ship"].map(slider => tab.value(slider))
+    + ["{tab.is_checked("Lamp")}"]
+}
+
+test "a fair test first offers a new moon against a full one, and names what differs" {
+  set_time_limit(8m)
+  tab = open_paused()
+  expect ["A's moon", "A's clouds", "B's moon", "B's clouds", "Nights to run"].map(
+    it => tab.value(it)
+  ) == ["new_moon", "0", "full_moon", "0", "2"]
+  expect not tab.is_checked("A's lamp") and not tab.is_checked("B's lamp")
+  expect tab.texts(css(".fairness:not(.unfair)")) == ["Only the moon differs."]
+
+  choose(tab, "A", "Full moon", 0, false)
+  expect tab.texts(css(".fairness:not(.unfair)")) == ["Nothing differs between the sides."]
+
+  choose(tab, "A", "New moon", 0, false)
+  choose(tab, "B", "Full moon", 0, true)
+  expect tab.texts(css(".unfair")) == ["This test isn't fair, since the moon and the lamp differ."]
+  tab.type("Nights to run", "1 night")
+  run_test(tab, 1)
+}
+
+test "a test shows its progress, runs alone, and leaves the ocean as it was, finished or not" {
+  set_time_limit(8m)
+  tab = open_paused()
+  before = ocean_shown(tab)
+  expect tab.is_disabled("Cancel")
+  tab.click("Run")
+  wait(3 * frame)
+  expect tab.is_disabled("Run")
+    and 0 < figure(tab.attribute(css("progress"), "value") else "") < 100
+
+  tab.click("Cancel")
+  wait(2s)
+  expect tab.is_visible("The test was canceled.") and tab.count(css("progress")) == 0
+  expect ocean_shown(tab) == before
+
+  // Both presses come before the next frame.
+  tab.type("Nights to run", "1 night")
+  tab.double_click("Run")
+  wait_for_test(tab, 1)
+  wait(2s)
+  expect tab.is_visible("Test 1 is finished.") and ocean_shown(tab) == before
 }

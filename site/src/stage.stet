@@ -3,7 +3,9 @@ import browser
 import gpu
 import graphics
 import shading { vec2 }
+import ./fair_test/plan { Plan }
 import ./hand { Spot }
+import ./lab
 import ./picture/painter { Painter }
 import ./record { Night, read_new_bands }
 import ./session { Request, Session, Status }
@@ -16,12 +18,18 @@ pub var has_gpu: Bool? = none
 var was_gpu_lost = false
 pub var status: Status? = none
 pub var nights: List<Night> = []
-var requests: List<Request> = []
+
+// A test waits in line with the requests, so it starts from the sky as it was when it was asked
+// for.
+type Errand = obey(Request) | run_test(Plan)
+var errands: List<Errand> = []
 
 // The session belongs to `play`, which carries a request out at the next frame.
 pub fn ask(request: Request) {
-  if @status is not none { @requests.push(request) }
+  if @status is not none { @errands.push(:obey(request)) }
 }
+
+pub fn ask_for_test(chosen: Plan) { @errands.push(:run_test(chosen)) }
 
 // A browser may take its GPU away, as after a long sleep, and then have none for a while.
 task find_gpu {
@@ -47,8 +55,13 @@ task play {
 
     // A hidden tab gets no frames, so the gap is limited.
     seconds = min(now - replace(edit last_frame, now), 100.0) / 1000.0
-    asked = replace(edit @requests, [])
-    for request in asked { current.obey(request) }
+    asked = replace(edit @errands, [])
+    for errand in asked {
+      match errand {
+        :obey(request) => current.obey(request)
+        :run_test(chosen) => lab.run(chosen, current.world.ocean, current.world.sky)
+      }
+    }
 
     // Time stands still while there's no GPU, but the controls go on working.
     if @has_gpu != true {

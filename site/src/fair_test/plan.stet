@@ -11,7 +11,9 @@ pub table Moon  | label: Str      | phase: F32 {
 // One side's choice of sky.
 pub data Setting { moon: Moon, clouds: CloudCount = 0, is_lamp_lit: Bool = false }
 
-pub fn Setting.lamp_word(self) -> Text { if @is_lamp_lit { "on" } else { "off" } }
+pub fn Setting.lamp_word(self) -> Text {
+  if @is_lamp_lit { "on" } else { "off" }
+}
 
 // The clouds and the ship stay where they are in `above`.
 pub fn Setting.applied_to(self, above: Sky) -> Sky {
@@ -26,6 +28,15 @@ pub const most_nights = 4
 pub type NightCount = Int where 1 <= it <= most_nights
 
 pub data Plan { a: Setting, b: Setting, nights: NightCount }
+
+pub table Side | label: Str {
+  a            | "A"
+  b            | "B"
+}
+
+pub fn Plan.setting(self, side: Side) -> Setting {
+  if side == :a { @a } else { @b }
+}
 
 pub const first_plan = Plan {
   a: Setting { moon: :new_moon },

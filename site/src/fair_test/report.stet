@@ -2,20 +2,11 @@
 import csv
 import fields
 import ../record { describe }
-import ./plan { Plan, Setting }
+import ./plan { Plan, Side }
 import ./trial { Outcome, TestNight }
 import ./verdict { Verdict }
 
-pub table Side | label: Str {
-  a            | "A"
-  b            | "B"
-}
-
 pub data Report { key number: Int, plan: Plan, a: Outcome, b: Outcome }
-
-pub fn Report.setting(self, side: Side) -> Setting {
-  if side == :a { @plan.a } else { @plan.b }
-}
 
 pub fn Report.outcome(self, side: Side) -> read Outcome {
   if side == :a { @a } else { @b }
@@ -60,7 +51,7 @@ pub fn as_csv(reports: [Report]) -> Text {
   ])
   for report in reports {
     for row in report.rows() {
-      setting = report.setting(row.side)
+      setting = report.plan.setting(row.side)
       file.write_row([
         "{report.number}",
         row.side.label,

@@ -1,4 +1,5 @@
 import ../record { Night }
+import ./plan { Setting }
 import ./trial { Reading }
 
 // The readings' other figures are 7, so that one which is taken at the wrong hour shows.
