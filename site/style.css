@@ -74,6 +74,15 @@ aside .unfair { padding-left: 0.5rem; border-left: 3px solid; color: #ffc95c; }
 .test-progress p { margin: 0; }
 .test-progress progress { flex: 1; min-width: 0; }
 
+/* There's room for the top of a result, so that it's in sight when it arrives. */
+.results { min-height: 14rem; margin-top: 0.3rem; }
+.results [role="tablist"] { flex: 1; flex-wrap: wrap; min-width: 0; }
+.results [role="tabpanel"] { padding: 0; }
+.results h3 { margin: 0.6rem 0 0; font-size: 1rem; color: #ffe2a6; }
+.results .settings { margin-bottom: 0.6rem; }
+.results :is(table, thead, tbody, tr, th, td) { background: var(--deep); border-color: var(--rule); box-shadow: none; }
+.results :is(th, td) { height: auto; padding: 0.3rem 0.2rem; font-size: 0.75rem; white-space: nowrap; }
+
 /* On a narrow screen, the panel goes under the ocean. */
 @media (max-width: 46rem) {
   main { display: block; height: auto; }

@@ -660,3 +660,132 @@ test "a test shows its progress, runs alone, and leaves the ocean as it was, fin
   wait(2s)
   expect tab.is_visible("Test 1 is finished.") and ocean_shown(tab) == before
 }
+
+fn rows_shown(tab: BrowserTab) -> List<Text> { tab.texts(css(".results tbody tr")) }
+
+// The ticket gives carbon to within 2%, and depths to within 2 m.
+fn expect_rows(tab: BrowserTab, wanted: [(Str, Int, Int, Int)]) {
+  rows = rows_shown(tab)
+  expect rows.size == wanted.size
+  for index, (start, algae, meters, carbon) in wanted {
+    expect rows[index].starts_with("{start} ")
+    [shown_algae, shown_meters, "m", shown_carbon] =
+      rows[index][start.size..].words().list() else panic("a row should end with three figures")
+    expect (figure(shown_algae) - algae).abs() * 50 <= algae
+    expect (figure(shown_meters) - meters).abs() <= 2
+    expect (figure(shown_carbon) - carbon).abs() * 50 <= carbon
+  }
+}
+
+fn percent_less(tab: BrowserTab) -> Int {
+  ["B", "buried", percent, "less", "carbon", "than", "A."] =
+    tab.texts(css(".results h3"))[0].words().list() else panic("B should have buried less")
+  figure(percent.replace("%", ""))
+}
+
+// The rows on the page, as the download should have them.
+fn as_lines(rows: [Text], number: Int, a: Str, b: Str) -> List<Text> {
+  rows.map(row => {
+    figures = row[2..].replace(",", "").replace(" m ", " ").replace(" ", ",")
+    "{number},{row[..1]},{if row.starts_with("A") { a } else { b }},{figures}"
+  })
+}
+
+test "finished tests are numbered, reopen as they were, and download as they're shown" {
+  set_time_limit(12m)
+  tab = open_paused()
+  expect not tab.is_visible("Download")
+  run_test(tab, 1)
+  expect_rows(tab, [
+    ("A 25 Dark", 1_131_000, 54, 518_000),
+    ("A 26 Dark", 1_332_000, 54, 611_000),
+    ("B 25 Bright", 1_221_000, 94, 247_000),
+    ("B 26 Bright", 1_436_000, 95, 278_000),
+  ])
+  expect (percent_less(tab) - 54).abs() <= 2
+  expect tab.texts(css(".settings p")) == [
+    "A: New moon, 0 clouds, lamp off",
+    "B: Full moon, 0 clouds, lamp off",
+    "Both ran for 2 nights. Only the moon differs.",
+  ]
+  (first, first_rows) = (tab.texts(css("[role=tabpanel]")), rows_shown(tab))
+
+  tab.click("Run")
+  wait(2 * frame)
+  tab.click("Cancel")
+
+  // What's chosen once a test has begun is no part of it.
+  choose(tab, "B", "New moon", 0, true)
+  tab.click("Run")
+  choose(tab, "B", "Last quarter", 3, false)
+  wait_for_test(tab, 2)
+  expect tab.texts(css("[role=tab]")) == ["Test 1", "Test 2"]
+  expect tab.texts(css(".settings p"))[1] == "B: New moon, 0 clouds, lamp on"
+  expect (percent_less(tab) - 20).abs() <= 2
+  second_rows = rows_shown(tab)
+  expect second_rows[..2] == first_rows[..2]
+
+  tab.click("Test 1")
+  expect tab.texts(css("[role=tabpanel]")) == first
+
+  tab.click("Download")
+  [file] = tab.downloads() else panic("there should be one file")
+  lines = file.text().lines().map(line => copy line)
+  expect lines
+    == ["test,side,moon,clouds,lamp,night,light,algae,depth_m,carbon"]
+      + as_lines(first_rows, 1, "New moon,0,off", "Full moon,0,off")
+      + as_lines(second_rows, 2, "New moon,0,off", "New moon,0,on")
+  expect lines[1].starts_with("1,A,New moon,0,off,25,Dark,")
+  expect lines[8].starts_with("2,B,New moon,0,on,26,Dim,")
+}
+
+fn start_twins(tab: BrowserTab) {
+  for side in ["A", "B"] { choose(tab, side, "Full moon", 6, true) }
+  tab.type("Nights to run", "4 nights")
+  tab.click("Run")
+}
+
+test "two sides with the same sky agree to the last unit, whatever the viewer does meanwhile" {
+  set_time_limit(20m)
+  (fresh, tab) = (open_paused(), open_paused())
+  expect carbon_shown(fresh) == carbon_shown(tab)  // They were paused at the same minute.
+  start_twins(tab)
+  tab.click("Fast forward")
+  drag(tab, (0.7, 0.2), (0.3, 0.2))
+  wait(frame)
+  drag(tab, (0.108, 0.137), (0.5, F64(y_of_altitude(1))))
+  tab.type("Clouds", "0")
+  wait(2 * frame)
+
+  // The controls have all answered, and the test is still running.
+  expect tab.texts(css(".controls > span")) == ["First quarter", "0 clouds"]
+  expect tab.value("Ship") == "30" and tab.texts(css(".clock")) == ["Day 25, 18:00"]
+  expect tab.is_visible("Running…")
+
+  wait_for_test(tab, 1)
+  rows = rows_shown(tab)
+  expect tab.texts(css(".results h3")) == ["A and B buried about the same amount of carbon."]
+  for night, carbon in [362_000, 194_000, 156_000, 147_000] {
+    expect rows[night].replace("A ", "B ") == rows[4 + night]
+    expect (figure(rows[night].cut_last(' ').1 else "") - carbon).abs() * 50 <= carbon
+  }
+
+  tab.close()
+  start_twins(fresh)
+  wait_for_test(fresh, 1)
+  expect rows_shown(fresh) == rows
+}
+
+test "a test starts from the ocean as it stands, and leaves out a night that's under way" {
+  set_time_limit(8m)
+  tab = open_ocean(is_drawn: false)
+  tab.type("Nights to run", "1 night")
+  for number, (clock, night) in [("Day 25, 20:00", 25), ("Day 25, 23:00", 26)] {
+    tab.click("Fast forward")
+    expect becomes_true(3s, () => tab.is_visible(clock))
+    tab.click("Pause")
+    run_test(tab, number + 1)
+    expect tab.is_visible(clock)
+    expect rows_shown(tab).map(row => row[..4]) == ["A {night}", "B {night}"]
+  }
+}

@@ -8,6 +8,11 @@ import ./rules/sky { Sky }
 
 pub var reports: List<Report> = []
 
+// The number of the test whose result is shown.
+pub var opened = 1
+
+pub fn reopen(number: Int) { @opened = number }
+
 pub type Ending = finished(number: Int) | canceled | failed
 
 // How the latest test ended. It's none while one is running.
@@ -29,7 +34,7 @@ pub action run(chosen: Plan, sea: Ocean, above: Sky) {
 
   number = @reports.size + 1
   @reports.push(Report { number, plan: chosen, a, b })
-  @ending = :finished(number)
+  (@ending, @opened) = (:finished(number), number)
 }
 
 // Stopping the action ends its workers too.

@@ -3,6 +3,7 @@ import ../fair_test/plan { Moon, Setting, Side, first_plan, most_nights }
 import ../lab
 import ../rules/sky { most_clouds }
 import ../stage
+import ./results { Results }
 
 pub view FairTest() {
   var chosen = first_plan
@@ -41,6 +42,7 @@ pub view FairTest() {
       </button>
     </div>
     <Progress/>
+    <Results/>
   </section>
 }
 
