@@ -80,8 +80,25 @@ aside .unfair { padding-left: 0.5rem; border-left: 3px solid; color: #ffc95c; }
 .results [role="tabpanel"] { padding: 0; }
 .results h3 { margin: 0.6rem 0 0; font-size: 1rem; color: #ffe2a6; }
 .results .settings { margin-bottom: 0.6rem; }
+.results .data-table { --edge: 0px; }
 .results :is(table, thead, tbody, tr, th, td) { background: var(--deep); border-color: var(--rule); box-shadow: none; }
 .results :is(th, td) { height: auto; padding: 0.3rem 0.2rem; font-size: 0.75rem; white-space: nowrap; }
+.results figure { max-width: 30rem; margin: 0.9rem 0 0; }
+.results figcaption { display: flex; gap: 0.8rem; font-size: inherit; font-weight: 600; color: var(--ink); }
+.piles { display: grid; grid-template-columns: 1fr 1fr; align-items: end; gap: 0.4rem 0.8rem; }
+.piles figcaption { grid-column: 1 / -1; }
+
+/* An outline shows where the darkest bands end, and adds nothing to their thickness. */
+.band { outline: 1px solid #93a3bf99; outline-offset: -0.5px; }
+.depth-chart span { display: flex; align-items: center; gap: 0.3rem; }
+.depth-chart > svg { display: block; width: 100%; margin-top: 0.3rem; }
+.depth-chart rect { fill: #262c58; }
+.depth-chart .rule { stroke: #93a3bf55; }
+.depth-chart text { fill: var(--faint); font-size: 11px; text-anchor: middle; }
+.depth-chart .meters { text-anchor: end; dominant-baseline: central; }
+.side-a, .side-b { fill: none; stroke-width: 2; stroke-linejoin: round; }
+.side-a { stroke: #4fd8f2; }
+.side-b { stroke: #ffc95c; stroke-dasharray: 4 3; }
 
 /* On a narrow screen, the panel goes under the ocean. */
 @media (max-width: 46rem) {

@@ -1,4 +1,4 @@
-import test_tabs { BrowserTab, TestColor, becomes_true, css, open_blank_tab, wait }
+import test_tabs { BoundingBox, BrowserTab, TestColor, becomes_true, css, open_blank_tab, wait }
 import ./hand { Handle }
 import ./opening
 import ./picture/hunters { Fish }
@@ -787,5 +787,116 @@ test "a test starts from the ocean as it stands, and leaves out a night that's u
     run_test(tab, number + 1)
     expect tab.is_visible(clock)
     expect rows_shown(tab).map(row => row[..4]) == ["A {night}", "B {night}"]
+  }
+}
+
+fn middle_x(box: BoundingBox) -> F64 { box.x + box.width / 2.0 }
+
+fn middle_y(box: BoundingBox) -> F64 { box.y + box.height / 2.0 }
+
+// A line of the chart, as a viewer would read it off the scales. Each point is how many hours it
+// is after the first midnight, and how many meters down.
+fn read_line(tab: BrowserTab, side: Str) -> List<(Int, Int)> {
+  chart = tab.bounding_box(css(".depth-chart > svg"))
+  zoom = chart.width / 300.0
+  [midnight, next_midnight] = tab.bounding_boxes(css(".hour", text: "0")).map(middle_x)
+    else panic("two nights have two midnights")
+  [surface, hundred, ..] =
+    tab.bounding_boxes(css(".meters")).map(middle_y) else panic("the depths should be labeled")
+  expect tab.texts(css(".meters"))[..2] == ["0", "100"] and hundred > surface
+
+  points = tab.attribute(css("polyline.side-{side}"), "points") else ""
+  points.words().list().map(point => {
+    [x, y] = point.split(',').list().filter_map(part => part.to_float())
+      else panic("{point} isn't a point")
+    hours = (chart.x + x * zoom - midnight) / (next_midnight - midnight) * 24.0
+    meters = (chart.y + y * zoom - surface) / (hundred - surface) * 100.0
+    (hours.round().to_int_clamped(-999, 999), meters.round().to_int_clamped(-999, 999))
+  })
+}
+
+test "a result's chart and bands show the same figures as its table" {
+  set_time_limit(8m)
+  tab = open_paused()
+  run_test(tab, 1)
+  rows = rows_shown(tab).map(row => row.words().list().map(word => copy word))
+
+  for index, side in ["a", "b"] {
+    line = read_line(tab, side)
+    expect line.map(point => point.0) == List.filled_by(52, k => k - 6)  // From 18:00 until 21:00.
+    for night in 0..2 {
+      (at_midnight, at_noon) = (line[6 + 24 * night].1, line[18 + 24 * night].1)
+      expect (at_midnight - figure(rows[2 * index + night][4])).abs() <= 2
+      expect at_midnight < 100 and at_noon > 300
+    }
+  }
+
+  // Each night is shaded and named around its midnight.
+  expect tab.texts(css(".depth-chart .night")) == ["Night 25", "Night 26"]
+  for night, label in tab.bounding_boxes(css(".hour", text: "0")) {
+    for part in [".depth-chart rect", ".depth-chart .night"] {
+      expect (middle_x(tab.bounding_boxes(css(part))[night]) - middle_x(label)).abs() < 1.0
+    }
+  }
+
+  expect tab.texts(css(".axis")) == ["Depth (m)", "Hour of the day"]
+
+  // The bands stand side by side on one floor, with the newest on top, and share a scale.
+  [a_26, a_25, b_26, b_25] = tab.bounding_boxes(css(".band")) else panic("there are four bands")
+  expect a_26.y < a_25.y and b_26.y < b_25.y and a_25.x + a_25.width < b_25.x
+  expect (a_25.y + a_25.height - b_25.y - b_25.height).abs() < 0.1
+  for index, band in [a_25, a_26, b_25, b_26] {
+    share = F64(figure(rows[index][6])) / F64(figure(rows[0][6]))
+    expect (band.height - a_25.height * share).abs() < 0.1
+  }
+
+  // These are the seabed's colors for starlight, and for a full moon's average light of 2,650.
+  (dark, pale) = (css(".pile-a .band:first-child"), css(".pile-b .band:first-child"))
+  expect (tab.attribute(dark, "style") else "").contains("rgb(65, 57, 77)")
+  expect (tab.attribute(pale, "style") else "").contains("rgb(206, 192, 171)")
+}
+
+test "a fair test works from the keyboard alone, and fits a phone" {
+  set_time_limit(12m)
+  tab = open_paused()
+  tab.resize(390, 800)
+  tab.focus("Read the seabed")
+  for (control, keys) in [
+    ("A's moon", "down down"),
+    ("A's clouds", ""),
+    ("A's lamp", "space"),
+    ("B's moon", "down"),
+    ("B's clouds", "down"),
+    ("B's lamp", ""),
+    ("Nights to run", "up"),
+    ("Run", "enter"),
+  ] {
+    tab.press("tab")
+    expect tab.is_focused(control)
+    for key in keys.words() { tab.press(key) }
+  }
+
+  wait(2 * frame)
+  for key in ["tab", "enter"] { tab.press(key) }
+  expect tab.is_visible("The test was canceled.") and tab.is_focused("Cancel")
+
+  tab.press("shift+tab")
+  for number in 1..=2 {
+    tab.press("enter")
+    wait_for_test(tab, number)
+    expect tab.is_focused("Run")
+  }
+
+  for key in ["tab", "tab", "left"] { tab.press(key) }
+  expect tab.texts(css("[role=tab][aria-selected=true]")) == ["Test 1"]
+  expect tab.texts(css(".settings p"))[..2]
+    == ["A: Full moon, 0 clouds, lamp on", "B: Last quarter, 1 cloud, lamp off"]
+  for key in ["tab", "enter"] { tab.press(key) }
+  expect tab.downloads().size == 1
+
+  // "Very bright" is the widest word that the table can have.
+  expect rows_shown(tab)[0].starts_with("A 25 Very bright")
+  for box in ["html", ".fair-test", ".results .data-table"] {
+    expect not tab.overflows_horizontally(css(box))
   }
 }

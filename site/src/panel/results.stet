@@ -7,6 +7,7 @@ import ../fair_test/plan { Side }
 import ../fair_test/report { Report, Row, as_csv }
 import ../lab
 import ../record { describe }
+import ./charts { DepthChart, Piles }
 
 pub view Results() {
   <div class="results">
@@ -54,6 +55,8 @@ view Findings(shown: Report) {
   <p>
     "Algae is their carbon at nightfall, and depth is the animals' average at midnight. Carbon is what the night's band holds."
   </p>
+  <Piles shown={shown}/>
+  <DepthChart shown={shown}/>
 }
 
 view Figures(rows: List<Row>) {

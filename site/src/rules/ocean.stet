@@ -16,7 +16,7 @@ pub type Shift = Int where 0 <= it < shift_count
 // A night's light is measured between these times, which leaves out the twilight. Its pellets fall
 // all through the next day, so its band is buried as the next night begins.
 pub const nightfall = 21 * hour
-const night_end = 3 * hour
+pub const night_end = 3 * hour
 
 // Other modules can't write these fields, so nothing that they do can make or lose carbon.
 pub type Ocean {
