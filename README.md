@@ -70,7 +70,7 @@ It doesn't hold from place to place within one band, which is often thinnest nea
 ## Where it isn't true to life
 
 - The first 24 nights are from before you arrive. Their bands are estimated from their light, and weren't played out, so they lack the thin places that a cloud's shade leaves. The animals start evenly spread, where played ones would have crowded under the clouds.
-- Under a cloud, the hungriest can still be among the algae at sunrise: on the first morning, 2% of the animals with two clouds, and 6% with six.
+- Under a cloud, the hungriest can still be in the top 120 m at sunrise, and more of them once the clouds have thinned the algae. With six clouds set at the start, that's 7% of the animals at the first sunrise, some 18% at the sixth, and about a quarter on some later mornings. With two clouds it's 1% to 6%, and with a clear sky none. An hour later they've all gone down. Those counts are from the first 16 mornings.
 - The fish and jellyfish are scenery. No grazer is eaten, born or starved.
 - The eddies are only drawn, and an animal is drawn up to one turn behind, so it can show some 55 m from its true depth. A band's thickness is drawn smoothed over seven columns, out of 256.
 - The picture has the fresh layer and at most 256 bands. Older ones are only in the table, even if those above are too thin to have pressed them out of sight, as under a lamp that's held still.

@@ -108,3 +108,24 @@ test "after cloudy days there are so few algae that a dark night can leave the t
   expect (describe(bright.light), describe(dark.light)) == ("Bright", "Dark")
   expect dark.carbon < bright.carbon
 }
+
+// ## Lingering at sunrise
+
+fn count_among_algae(world: World) -> Int {
+  world.ocean.grazers.count(animal => animal.at.depth < 120 * meter)
+}
+
+test "under six clouds, nearly a fifth linger at the sixth sunrise, and none an hour later" {
+  set_time_limit(8m)
+  var world = full_world(6, true)
+  for morning in 1..=6 {
+    while world.ocean.minute < (opening.past_nights + morning) * day + 6 * hour {
+      world.advance(1.0 / minutes_per_second)
+    }
+
+    lingering = count_among_algae(world)
+    if morning == 6 { expect 17_000 < lingering < 20_000 }
+    for _ in 0..hour { world.advance(1.0 / minutes_per_second) }
+    expect lingering > 5000 and count_among_algae(world) == 0
+  }
+}
