@@ -4,6 +4,9 @@ import ./opening
 import ./picture/hunters { Fish }
 import ./picture/layout { ground_y, y_of_altitude, y_of_depth }
 import ./picture/scene { Scene }
+import ./picture/strata
+import ./rules/seabed { Band }
+import ./session { Request, Session }
 import ./world { World }
 
 with test_tabs
@@ -491,6 +494,23 @@ test "nightfall adds a row to the top of the record, and leaves the others as th
   expect after[1..5] == before[..4]
 }
 
+// The next test's steps, frame for frame, without a page. The newest band comes first.
+fn twin_of_53_nights() -> List<Band> {
+  var twin = Session(1)
+  for _ in 0..3 { twin.advance(0.1) }
+  for request in [Request.set_cloud_count(0), :set_lamp(false), :set_pace(:fast)] {
+    twin.obey(request)
+  }
+
+  for _ in 0..22 + 150 * 26 { twin.advance(0.1) }
+  for phase in [F32(0), 0.5, 0] {
+    twin.obey(:set_phase(phase))
+    for _ in 0..150 { twin.advance(0.1) }
+  }
+
+  twin.world.ocean.seabed.bands.reversed()
+}
+
 test "with more bands than the picture keeps, each is drawn as deep as the carbon above it says" {
   set_time_limit(80m)
   tab = open_ocean(is_drawn: false)
@@ -515,12 +535,11 @@ test "with more bands than the picture keeps, each is drawn as deep as the carbo
   expect tab.texts(css(".clock")) == ["Day 54, 21:00"]
   expect rows.size == 53
 
-  var carbon_above = 0, middles = List<F64>(), pale = List<Int>()
+  var carbon_above = 0, pale = List<Int>()
   for row in rows[..13] {
     [number, light, carbon] = row.words().list() else panic("a row should have three cells")
     y = F64(ground_y(0.5)) + F64(carbon_above + figure(carbon) / 2) / 256.0 * 0.000006
     carbon_above += figure(carbon)
-    middles.push(y)
     green = color_near(tab, 0.5, y).g
     if light == "Dark" { expect green < 85 }
     if light == "Bright" and green > 100 { pale.push(figure(number)) }
@@ -528,16 +547,19 @@ test "with more bands than the picture keeps, each is drawn as deep as the carbo
 
   expect pale == [52, 50, 49, 42, 41]
 
-  // The table only gives a band's average thickness, so this takes the median of three places.
+  // The table only gives a band's average thickness, so a twin says how thick it is in each place.
+  bands = twin_of_53_nights()
+  expect rows.map(row => figure(row.cut_last(' ').1 else "")) == bands.map(band => band.carbon())
   tab.set_gpu_drawing(false)
-  for age, y in middles {
-    numbers = [F32(0.17), 0.5, 0.83].map(x => {
-      tab.point_at(css("canvas"), F64(x) * width, (y + F64(ground_y(x) - ground_y(0.5))) * height)
+  for x in [F32(0.17), 0.5, 0.83] {
+    var top = ground_y(x)
+    for age, band in bands[..13] {
+      thickness = strata.height_of(band.thickness, (x * 256).to_int_clamped(0, 255))
+      tab.point_at(css("canvas"), F64(x) * width, F64(top + thickness / 2) * height)
       wait(frame)
-      figure(tab.texts(css(".band-label b"))[0].words().list()[1].replace(":", ""))
-    })
-
-    expect numbers.sorted()[1] == 53 - age
+      expect tab.texts(css(".band-label b"))[0].starts_with("Night {53 - age}:")
+      top += thickness
+    }
   }
 }
 
