@@ -76,7 +76,7 @@ aside .unfair { padding-left: 0.5rem; border-left: 3px solid; color: #ffc95c; }
 
 /* There's room for the top of a result, so that it's in sight when it arrives. */
 .results { min-height: 14rem; margin-top: 0.3rem; }
-.results [role="tablist"] { flex: 1; flex-wrap: wrap; min-width: 0; }
+.results [role="tablist"] { flex: 1; flex-wrap: wrap; row-gap: 0; min-width: 0; }
 .results [role="tabpanel"] { padding: 0; }
 .results h3 { margin: 0.6rem 0 0; font-size: 1rem; color: #ffe2a6; }
 .results .settings { margin-bottom: 0.6rem; }

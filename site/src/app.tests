@@ -882,7 +882,7 @@ test "a fair test works from the keyboard alone, and fits a phone" {
   set_time_limit(12m)
   tab = open_paused()
   tab.resize(390, 800)
-  tab.focus("Read the seabed")
+  tab.press_in("run a fair test", "enter")
   for (control, keys) in [
     ("A's moon", "down down"),
     ("A's clouds", ""),

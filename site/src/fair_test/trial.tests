@@ -2,6 +2,7 @@ import ../record { describe }
 import ../rules/census { Census }
 import ../world { World }
 import ./plan { Moon }
+import ./verdict { Verdict }
 
 fn finish(from: World, setting: Setting, nights: NightCount) -> Trial {
   var side = Trial(from.ocean, from.sky, setting, nights)
@@ -36,11 +37,17 @@ test "a full moon keeps the animals deeper than a new one, and they bury less" {
   }
 }
 
+fn buried(nights: [TestNight]) -> Size { nights.sum(night => night.band.carbon) }
+
 test "six clouds make little difference to the first night, but starve the second" {
   set_time_limit(8m)
   nights = from_opening(Setting { moon: :new_moon, clouds: 6 }, 2)
   expect describe(nights[0].band.light) == "Very dark" and is_near(nights[0].band.carbon, 513_000)
   expect is_near(nights[1].at_nightfall.algae, 675_000) and is_near(nights[1].band.carbon, 306_000)
+
+  clear = from_opening(Setting { moon: :new_moon }, 2)
+  expect Verdict.of(buried(clear[..1]), buried(nights[..1])) == :about_the_same
+  expect Verdict.of(buried(clear), buried(nights)) is :less(26..=30)
 }
 
 test "the lamp makes a moonless night dim" {
