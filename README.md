@@ -13,6 +13,7 @@ A slice of ocean, 600 meters deep, holds 100,000 copepods, sea butterflies and k
 - **Drag the moon** along its orbit, or under the horizon. The nearer it is to the sun, the thinner it gets.
 - **Tap the water** to follow one animal through a lens, and compare its choice with a starving twin's and a full one's.
 - **Point at a band** to see which night left it, or press *Read the seabed* for them all.
+- **Run [a fair test](#a-fair-test)** of a new moon against a full one.
 
 The panel's sliders move the moon, each cloud and the ship from the keyboard, and its buttons pause time or run it fast. Nothing is saved, so a reload starts again from day 25, and it isn't meant to run for days. Only a pointer reaches a band's light at one spot, the fresh layer's carbon, or one chosen animal.
 
@@ -23,7 +24,7 @@ The panel's sliders move the moon, each cloud and the ship from the keyboard, an
 - **Setting it up.** Sides A and B each have a moon, 0 to 6 clouds and the lamp on or off, and both run for 1 to 4 nights. The page names what differs. It warns if several things do, and says so if none does, but will run either.
 - **Running it.** Both sides start from the ocean as it stands when *Run* is pressed. Their skies apply at once, and are held: the sun and moon rise and set, but the phase stays, and the clouds and ship stay where they were. The test's nights are the next to begin, so at 21:00 or later that night doesn't count. It ends when its last band is buried.
 - **Meanwhile** the picture and controls go on working, and nothing that's done with them reaches the test. Nor does the test change the ocean on the screen, its sky or its record. One test runs at a time, and *Cancel* keeps nothing of it, not even a number.
-- **The result** gives each night's light, the algae's carbon at 21:00, the animals' average depth at midnight, and its band's carbon. It draws each side's bands at one scale, and charts their depth at each hour from the start.
+- **The result** gives each night's light, the algae's carbon at 21:00, the animals' average depth at midnight, and its band's carbon. It draws each side's bands at one scale, each with its average color and thickness. Its chart has the animals' average depth at each hour from the start, and shades the test's nights from 21:00 until 03:00.
 - **Its sentence** compares B's total with A's, to the nearest percent of A's, with a half rounded up. Totals that are equal, or under 2% of A's apart, are about the same. If only B buried any, it gives B's units.
 - **Finished tests** are numbered from 1, and can be reopened until a reload. *Download* saves them all as one CSV file, in order of test, side and night.
 
@@ -43,6 +44,9 @@ These hold for any light and any run of luck. Each says where its proof stops.
 - **The page's ocean always has 100,000 animals.** Sending them all to the GPU is only tested.
 - An animal only feeds in the top 120 m, apart from the meal that it's given before you arrive, and no pellet is ever above 200 m. Algae only get fewer where there's an animal. A pellet starts at an animal, and goes straight down every minute, with all of its carbon, until it lands. That a meal comes out of the algae, and a pellet out of the animal's own gut, is proved of each act, and not of a whole step.
 - No press, drag or control changes the ocean itself.
+- **A side of a fair test depends only on where it started, and on its own sky.** Each hour that it plays is just what the usual rules make of its own ocean, under a sky where only the time of day changes. So all of the above about an ocean holds for each copy, with its own 1,000,000,000 units. That sky has the moon, clouds and lamp that the side was given, with the clouds and ship where they were. That the page gives each side the right setting and the ocean on the screen is only tested.
+- **A side's figures are from the right nights.** Those are the next to begin, as many as were asked for, and it ends as the last one is buried. Each row has its own band's number, light and carbon, the algae at that nightfall, and the average depth at that midnight to the nearest meter. Putting them on the page and in the download is only tested.
+- **A test's verdict follows the rule for its sentence,** for any two totals, and a plan lists just the settings that differ, and is unfair just when several do. Adding up the totals and wording the sentences are only tested.
 
 ### Only tested
 
@@ -51,6 +55,8 @@ These hold for any light and any run of luck. Each says where its proof stops.
 - That the estimated bands match played ones. A test plays those 24 nights with 100,000 animals. Each band's carbon is within 10%, and their total within 2%.
 - That the ocean which you first see goes on as a played one would. Its next three bands are within 5%.
 - The light that the sun, moon, clouds and lamp give, and dragging them.
+- That a fair test leaves the ocean on the screen, its sky and its record alone. It's only given copies, which the compiler keeps apart, and a test compares the page before and after.
+- A fair test's figures for the ticket's cases, its progress, *Cancel*, its numbering, its chart and bands, and using it from the keyboard at 390 pixels wide. Its speed was only measured by hand: on four cores with drawing turned off, four nights took 12 to 15 seconds, against 60 on fast forward. So was its notice that the browser couldn't start it.
 - What the picture and the panel show. The tests look at sample pixels for each kind of thing, on a software GPU, and one plays on to 53 bands to find the top ones in their places. It hasn't been run on a real GPU.
 
 ### Checked as it runs
@@ -78,6 +84,6 @@ It doesn't hold from place to place within one band, which is often thinnest nea
 
 ## The code
 
-It's all in site/src. **rules/** is the simulation, so start at ocean.stet and choice.stet. It runs on the CPU, in whole numbers apart from the sky. **picture/** draws it, starting from painter.stet, and **panel/** has the words and controls. session.stet joins the world to the viewer, and stage.stet runs the frames.
+It's all in site/src. **rules/** is the simulation, so start at ocean.stet and choice.stet. It runs on the CPU, in whole numbers apart from the sky. **picture/** draws it, starting from painter.stet, and **panel/** has the words and controls. session.stet joins the world to the viewer, and stage.stet runs the frames. **fair_test/** has the fair test's rules, starting from trial.stet, and lab.stet runs each side in a worker.
 
-The page uses Stet's look, icons, tooltips, dialog and data_table. It leaves out shortcuts, since each of its few controls already takes the keyboard, and zoomable, since a drag here moves things in the sky, and the lens draws the animals afresh instead of enlarging the picture.
+The page uses Stet's look, icons, tooltips, dialog, tabs and data_table. The fair test is in the panel and not in a dialog, which would block the controls, and its chart is drawn by hand, since there's no part for one. It leaves out shortcuts, since each of its few controls already takes the keyboard, and zoomable, since a drag here moves things in the sky, and the lens draws the animals afresh instead of enlarging the picture.
