@@ -124,6 +124,8 @@ pub fn Trial.play_an_hour(edit self) {
 
   for done in 0..hour - @ocean.minute % hour {
     invariant @ocean.minute == old @ocean.minute + done and identical(@sky, old @sky)
+
+    // The hour follows the usual rules because each of its minutes does.
     invariant identical(@ocean, played(old @ocean, old @sky, done))
 
     @step()
