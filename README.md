@@ -13,9 +13,19 @@ A slice of ocean, 600 meters deep, holds 100,000 copepods, sea butterflies and k
 - **Drag the moon** along its orbit, or under the horizon. The nearer it is to the sun, the thinner it gets.
 - **Tap the water** to follow one animal through a lens, and compare its choice with a starving twin's and a full one's.
 - **Point at a band** to see which night left it, or press *Read the seabed* for them all.
+- **Press [*Rewind*](#going-back-an-hour)** after the dawn dive, and play it again under a cloud.
 - **Run [a fair test](#a-fair-test)** of a new moon against a full one.
 
-The panel's sliders move the moon, each cloud and the ship from the keyboard, and its buttons pause time or run it fast. Nothing is saved, so a reload starts again from day 25, and it isn't meant to run for days. Only a pointer reaches a band's light at one spot, the fresh layer's carbon, or one chosen animal.
+The panel's sliders move the moon, each cloud and the ship from the keyboard, and its buttons pause time, run it fast or take it back. Nothing is saved, so a reload starts again from day 25, and it isn't meant to run for days. Only a pointer reaches a band's light at one spot, the fresh layer's carbon, or one chosen animal.
+
+## Going back an hour
+
+**An open question for the owner: should *Rewind* go back past 21:00?** For now it doesn't. A band is buried at 21:00, and going back past that would take it out of the seabed, to be buried again with another thickness. SPEC.md says that buried bands keep their order and thickness, and the ticket makes no exception to that. So the dusk can be played again until 21:00 strikes, and not afterward.
+
+- **A press** pauses the ocean, and takes it back to the last whole hour before the time that the clock shows. So 06:40 goes back to 06:00, and 06:00 to 05:00, for all ten minutes that the clock shows it. The ocean and its sky are as they were when that hour struck, and whatever was being dragged is let go. The only way forward again is to play.
+- **The page remembers** the latest six whole hours that it has played, at either speed, apart from those before the latest nightfall. It forgets those that a press has undone, and keeps the one that it went back to. With no hour to go back to, the button is dimmed and does nothing.
+- **The same animal stays followed,** and its track loses the part that was undone.
+- **A fair test** that's running or finished isn't touched, and a new one starts from the ocean as it then stands.
 
 ## A fair test
 
@@ -43,7 +53,7 @@ These hold for any light and any run of luck. Each says where its proof stops.
 - **The bands are read in order.** Each row that's added to the table has its own band's number, carbon and average light, and the rows that are made for the picture are the newest bands, newest first. Of the newest 256, a band is only left out if it's under 35,000 units in every column. That this puts it out of sight is only tested, as are drawing the bands and pointing at them.
 - **The page's ocean always has 100,000 animals.** Sending them all to the GPU is only tested.
 - An animal only feeds in the top 120 m, apart from the meal that it's given before you arrive, and no pellet is ever above 200 m. Algae only get fewer where there's an animal. A pellet starts at an animal, and goes straight down every minute, with all of its carbon, until it lands. That a meal comes out of the algae, and a pellet out of the animal's own gut, is proved of each act, and not of a whole step.
-- No press, drag or control changes the ocean itself.
+- No press, drag or control changes the ocean itself, apart from *Rewind*.
 - **A side of a fair test depends only on where it started, and on its own sky.** Each hour that it plays is just what the usual rules make of its own ocean, under a sky where only the time of day changes. So all of the above about an ocean holds for each copy, with its own 1,000,000,000 units. That sky has the moon, clouds and lamp that the side was given, with the clouds and ship where they were. That the page gives each side the right setting and the ocean on the screen is only tested.
 - **A side's figures are from the right nights.** Those are the next to begin, as many as were asked for, and it ends as the last one is buried. Each row has its own band's number, light and carbon, the algae at that nightfall, and the average depth at that midnight to the nearest meter. Putting them on the page and in the download is only tested.
 - **A test's verdict follows the rule for its sentence,** for any two totals, and a plan lists just the settings that differ, and is unfair just when several do. Adding up the totals and wording the sentences are only tested.
