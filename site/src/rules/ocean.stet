@@ -3,6 +3,7 @@ import ./algae { Algae }
 import ./dice { Dice }
 import ./grazer { Grazer }
 import ./light_meter { LightMeter }
+import ./packing { PackedGrazers }
 import ./pellets { Pellet, Pellets }
 import ./seabed { Seabed }
 import ./units { Column, Light, Lighting, column_count, day, hour, meter, starlight, sunlight }
@@ -188,6 +189,53 @@ fn Ocean.take_turns(edit self, shift: Shift, lighting: Lighting) {
 fn Ocean.begin_night(edit self) {
   @seabed.bury(@night_light.average())
   @night_light = LightMeter()
+}
+
+// ## Keeping an ocean for later
+
+// All that an ocean held at one minute, down to its dice.
+pub type PackedOcean {
+  pub readonly minute: Size,
+  air: Size,
+  algae: Algae,
+  grazers: PackedGrazers,
+  in_guts: Int,
+  pellets: Pellets,
+  pub readonly seabed: Seabed,
+  night_light: LightMeter,
+  dice: Dice,
+}
+  claim @air + @algae.carbon() + @in_guts + @pellets.carbon() + @seabed.carbon == all_carbon
+  claim @in_guts == carbon_in(@grazers.unpack())
+
+pub fn Ocean.pack(self) -> PackedOcean {
+  claim identical(result.unpack(), self)
+
+  PackedOcean {
+    minute: @minute,
+    air: @air,
+    algae: @algae,
+    grazers: PackedGrazers.of(@grazers),
+    in_guts: @in_guts,
+    pellets: @pellets,
+    seabed: @seabed,
+    night_light: @night_light,
+    dice: @dice,
+  }
+}
+
+pub fn PackedOcean.unpack(self) -> Ocean {
+  Ocean {
+    minute: @minute,
+    air: @air,
+    algae: @algae,
+    grazers: @grazers.unpack(),
+    in_guts: @in_guts,
+    pellets: @pellets,
+    seabed: @seabed,
+    night_light: @night_light,
+    dice: @dice,
+  }
 }
 
 // ## The past

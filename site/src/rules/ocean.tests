@@ -49,3 +49,15 @@ test "every animal is in just one shift" (population: u8) {
 
   expect next == population
 }
+
+test "an ocean that's been packed goes on just as the original does" {
+  var ocean = at_nightfall()
+  run(edit ocean, starlight, 8 * hour)
+  run(edit ocean, sunlight, 4 * hour)
+  expect ocean.pellets.carbon() > 0
+
+  var twin = ocean.pack().unpack()
+  run(edit ocean, sunlight, hour)
+  run(edit twin, sunlight, hour)
+  expect twin == ocean
+}
