@@ -129,3 +129,120 @@ test "under six clouds, nearly a fifth linger at the sixth sunrise, and none an 
     expect lingering > 5000 and count_among_algae(world) == 0
   }
 }
+
+// ## Going back
+
+fn at(day_number: Int, hours: Int, minutes: Int = 0) -> Size {
+  (day_number - 1) * day + hours * hour + minutes
+}
+
+fn play_until(edit world: World, minute: Size) {
+  while world.ocean.minute < minute { world.advance(1.0 / minutes_per_second) }
+}
+
+// Presses until there's no hour left, and returns the minutes that it went back to.
+fn hours_left(edit world: World) -> List<Size> {
+  var reached = List<Size>()
+  while world.can_rewind(world.ocean.minute) {
+    world.rewind(world.ocean.minute)
+    reached.push(world.ocean.minute)
+  }
+
+  reached
+}
+
+test "it goes back by whole hours from the time on the clock, through the latest six" {
+  (minutes, latest) = each((0, 8), (9, 8), (10, 9), (59, 9))
+  var world = World(1, population: 10)
+  play_until(edit world, at(26, 9, minutes))
+  expect hours_left(edit world) == List.filled_by(latest - 3, count => at(26, latest - count))
+}
+
+test "there's no hour to go back to until the clock has passed the first one that's played" {
+  var world = World(1, population: 10)
+  while world.ocean.minute < at(25, 18, 10) {
+    expect not world.can_rewind(world.ocean.minute)
+    world.advance(1.0 / minutes_per_second)
+  }
+
+  expect hours_left(edit world) == [at(25, 18)]
+}
+
+test "a press goes by the clock that was drawn, and a second before it's redrawn goes on back" {
+  var world = World(1, population: 10)
+  play_until(edit world, at(26, 6, 14))
+  for struck in [5, 4] {
+    world.rewind(at(26, 6, 8))
+    expect world.ocean.minute == at(26, struck)
+  }
+}
+
+test "the dusk can be played again until 21:00, but a band is never unburied" {
+  var world = World(1, population: 10)
+  play_until(edit world, at(25, 20, 59))
+  expect hours_left(edit world) == [at(25, 20), at(25, 19), at(25, 18)]
+
+  play_until(edit world, at(25, 21))
+  bands = copy world.ocean.seabed.bands
+  expect hours_left(edit world) == []
+
+  play_until(edit world, at(25, 22, 30))
+  expect hours_left(edit world) == [at(25, 22), at(25, 21)]
+  expect bands.size == 24 and world.ocean.seabed.bands == bands
+}
+
+fn is_near(a: Sky, b: Sky) -> Bool {
+  pairs = [(a.time_of_day, b.time_of_day), (a.phase, b.phase), (a.ship_x, b.ship_x)]
+    + List.filled_by(sky.most_clouds, id => (a.clouds[id].x, b.clouds[id].x))
+  pairs.all(((from, to)) => sky.offset(from, to).abs() < 0.00001)
+    and (a.cloud_count, a.is_lamp_lit) == (b.cloud_count, b.is_lamp_lit)
+}
+
+test "the sky comes back as it was on the hour, and not as it was at the end of that frame" {
+  var world = World(1, population: 10), twin = World(1, population: 10)
+  twin.advance(30.0 / minutes_per_second)
+  for _ in 0..2 { world.advance(25.0 / minutes_per_second) }
+  (world.sky.phase, world.sky.cloud_count, world.sky.is_lamp_lit) = (0, 5, false)
+  expect hours_left(edit world) == [at(25, 18)]
+  expect is_near(world.sky, twin.sky) and world.seconds() == twin.seconds()
+}
+
+type Move = frame(tenths_of_a_minute: u8) | long_wait | light(CloudCount, Bool) | press
+
+// The model keeps a plain copy of the ocean at every hour, and steps it as the page always has.
+test "going back agrees with a plain diary of the oceans that stood" (moves: List<Move>) {
+  set_time_limit(4m)
+  var world = World(1, population: 20)
+  var sea = copy world.ocean, diary = List<(Ocean, CloudCount, Bool)>()
+  for move in moves {
+    match move {
+      :light(count, is_lit) => (world.sky.cloud_count, world.sky.is_lamp_lit) = (count, is_lit)
+      :frame(tenths) => world.advance(F64(tenths) / 240.0)
+      :long_wait => world.advance(5.3)
+      :press => {
+        on_clock = sea.minute / 10 * 10
+        found = diary.find_last_where(
+          ((stood, _, _)) => stood.minute < on_clock and stood.seabed.bands == sea.seabed.bands
+        )
+        expect world.can_rewind(sea.minute) == (found is not none)
+        index = found else continue
+        world.rewind(sea.minute)
+        diary.truncate(index + 1)
+        sea = diary[index].0
+        expect (world.sky.cloud_count, world.sky.is_lamp_lit) == (diary[index].1, diary[index].2)
+      }
+    }
+
+    lighting = world.sky.lighting()
+    while sea.minute < world.ocean.minute {
+      sea.step(lighting)
+      if sea.minute % 60 == 0 {
+        diary.push((sea, world.sky.cloud_count, world.sky.is_lamp_lit))
+      }
+
+      if diary.size > 6 { _ = diary.remove(0) }
+    }
+
+    expect world.ocean == sea
+  }
+}
