@@ -70,6 +70,9 @@ pub fn Hand.release(edit self, edit above: Sky) {
   if grip.handle == :ship and not grip.has_moved { above.is_lamp_lit = not above.is_lamp_lit }
 }
 
+// Lets go without moving or switching anything.
+pub fn Hand.drop_grip(edit self) { @grip = none }
+
 // Keeps what's held at the pointer, even against the wind.
 pub fn Hand.carry(self, edit above: Sky) {
   (some(grip), some(spot)) = (@grip, @spot) else return

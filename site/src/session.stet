@@ -42,7 +42,7 @@ pub fn Session.new(seed: u32) -> Session {
 }
 
 pub fn Session.obey(edit self, request: Request) {
-  // The viewer can only reach the ocean through the light.
+  // Apart from `rewind`, the viewer can only reach the ocean through the light.
   claim identical(@world.ocean, old @world.ocean)
 
   match request {
@@ -68,6 +68,24 @@ fn Session.press(edit self, spot: Spot) {
   }
 }
 
+// `shown` is the minute that the clock was drawn for.
+pub fn Session.rewind(edit self, shown: Size) {
+  claim if (old @world).can_rewind(shown) {
+    @world.went_back_from(old @world, shown) and @pace == :paused
+  } else {
+    identical(self, old self)
+  }
+
+  claim @world.ocean.seabed.bands == old @world.ocean.seabed.bands
+  claim @followed?.index == old @followed?.index
+
+  if not @world.can_rewind(shown) { return }
+  @world.rewind(shown)
+  @pace = :paused
+  @hand.drop_grip()  // Otherwise what's held would jump straight back to the pointer.
+  if edit @followed is some(tagged) { tagged.rewind(@world.ocean) }
+}
+
 pub fn Session.advance(edit self, seconds: F64) {
   claim @world.ocean.seabed.builds_on(old @world.ocean.seabed)
 
@@ -80,6 +98,7 @@ pub fn Session.advance(edit self, seconds: F64) {
 pub data Status {
   minute: Size,
   pace: Pace,
+  can_rewind: Bool,
   sky: Sky,
   carbon: Census,
   followed: Profile?,
@@ -96,6 +115,7 @@ pub fn Session.status(self) -> Status {
   Status {
     minute: @world.ocean.minute,
     pace: @pace,
+    can_rewind: @world.can_rewind(@world.ocean.minute),
     sky: @world.sky,
     carbon: Census.of(@world.ocean),
     followed: @followed.map(tagged => tagged.profile(@world.ocean, @world.sky.lighting())),

@@ -1,3 +1,5 @@
+import shading { vec2 }
+import ./opening
 import ./picture/scene { Scene }
 import ./picture/swarm { Speck }
 import ./rules/ocean { carbon_in }
@@ -35,4 +37,42 @@ test "at any time of day and in any window, a tap follows the animal that's draw
       expect current.followed?.index == index or current.hand.is_holding()
     }
   }
+}
+
+// It's 18:42 on the first day.
+fn past_the_first_hour() -> Session {
+  var current = Session(1)
+  for _ in 0..30 { current.advance(0.1) }
+  current
+}
+
+test "going back lets go of the ship, so that it stays where it was on the hour" {
+  var current = past_the_first_hour()
+  current.obey(:press(Spot { at: vec2(0.7, surface_y), width: 1 }))
+  is_dragged = each(false, true)
+  if is_dragged {
+    current.obey(:move_to(Spot { at: vec2(0.3, surface_y), width: 1 }))
+  }
+
+  current.advance(0.1)
+  expect current.hand.is_holding() and (current.world.sky.ship_x < 0.4) == is_dragged
+
+  current.rewind(current.world.ocean.minute)
+  current.advance(0.1)
+  current.obey(:release)
+  expect (current.world.sky.ship_x - 0.697).abs() < 0.0001 and current.world.sky.is_lamp_lit
+}
+
+test "an animal that was chosen since the hour stays followed, and its track starts there" {
+  var current = past_the_first_hour()
+  current.obey(:tag(:krill))
+  current.advance(0.1)
+  krill = current.followed?.index else panic("there should be a krill")
+
+  current.rewind(current.world.ocean.minute)
+  current.advance(0.1)
+  profile = current.status().followed else panic("it should still be followed")
+  expect profile.animal == current.world.ocean.grazers[krill]
+  expect profile.track.map(fix => (fix.minute, fix.depth))
+    == [(opening.minute + 30, profile.animal.at.depth)]
 }

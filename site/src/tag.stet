@@ -10,10 +10,10 @@ import ./world { World }
 const minutes_per_fix = 20
 pub const longest_track = 2 * day / minutes_per_fix
 
-pub data Fix { depth: Depth, gut: Gut, is_day: Bool }
+pub data Fix { minute: Size, depth: Depth, gut: Gut, is_day: Bool }
 
 // `index` is the animal's place in the ocean's list.
-pub type Tag { pub readonly index: Size, track: List<Fix> = [], next_fix: Size = 0 }
+pub type Tag { pub readonly index: Size, track: List<Fix> = [] }
 
 // Tags the animal that's drawn nearest to a spot in the picture.
 pub fn Tag.near(spot: Spot, shown: World) -> Tag? {
@@ -38,17 +38,26 @@ pub fn Tag.any(kind: Kind, sea: Ocean) -> Tag? {
 }
 
 pub fn Tag.record(edit self, sea: Ocean) {
-  if sea.minute < @next_fix { return }
-  @next_fix = (sea.minute / minutes_per_fix + 1) * minutes_per_fix
+  if @track.last() is some(last) and sea.minute / minutes_per_fix <= last.minute / minutes_per_fix {
+    return
+  }
 
   animal = sea.grazers[@index]
   @track.push(Fix {
+    minute: sea.minute,
     depth: animal.at.depth,
     gut: animal.gut,
     is_day: day / 4 <= sea.minute % day < day * 3 / 4,
   })
 
   if @track.size > longest_track { _ = @track.remove(0) }
+}
+
+// Drops the part of the track that's later than this ocean.
+pub fn Tag.rewind(edit self, sea: Ocean) {
+  claim @index == old @index and @track == old @track.filter(fix => fix.minute <= sea.minute)
+
+  @track.retain(fix => fix.minute <= sea.minute)
 }
 
 // The animal, the depth that it picks, and those that its twins would if they differed only in

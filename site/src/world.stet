@@ -132,16 +132,19 @@ pub fn World.can_rewind(self, shown: Size) -> Bool {
   @hour_to_go_back_to(shown) >= @first_hour()
 }
 
+// It's just as the later world remembered that hour, and has only forgotten the hours after it.
+pub spec fn World.went_back_from(self, later: World, shown: Size) -> Bool {
+  @ocean.minute == later.hour_to_go_back_to(shown)
+    and @first_hour() == later.first_hour()
+    and (every index, memory in @memories { identical(memory, later.memories[index]) })
+    and any memory in later.memories {
+      identical(@ocean, memory.ocean.unpack()) and identical(@sky, memory.sky)
+    }
+}
+
 pub fn World.rewind(edit self, shown: Size) {
   proved require @can_rewind(shown)
-  claim @ocean.minute == hour_before(min(shown, old @ocean.minute))
-  claim any memory in old @memories {
-    identical(@ocean, memory.ocean.unpack()) and identical(@sky, memory.sky)
-  }
-
-  // It forgets just the hours that are undone.
-  claim @first_hour() == (old self).first_hour()
-  claim every index, memory in @memories { identical(memory, old @memories[index]) }
+  claim @went_back_from(old self, shown)
 
   // Buried bands keep their order and thickness, and no animal is lost.
   claim @ocean.seabed.bands == old @ocean.seabed.bands
