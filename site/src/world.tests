@@ -207,6 +207,19 @@ test "the sky comes back as it was on the hour, and not as it was at the end of 
   expect is_near(world.sky, twin.sky) and world.seconds() == twin.seconds()
 }
 
+// These figures are from the program as it was before it remembered any hours.
+test "remembering hours leaves the page's ocean going just as it did" {
+  set_time_limit(8m)
+  var world = World(1)
+  for _ in 0..300 { world.advance(0.1) }
+  (world.sky.phase, world.sky.cloud_count) = (0, 4)
+  for _ in 0..100 { world.advance(0.4) }
+
+  sea = world.ocean
+  expect [sea.air, sea.algae.carbon(), sea.in_guts, sea.pellets.carbon(), sea.seabed.carbon]
+    == [987_244_454, 1_024_862, 332_770, 6503, 11_391_411]
+}
+
 type Move = frame(tenths_of_a_minute: u8) | long_wait | light(CloudCount, Bool) | press
 
 // The model keeps a plain copy of the ocean at every hour, and steps it as the page always has.
