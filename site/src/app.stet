@@ -32,7 +32,12 @@ view Page() {
         </p>
       </hgroup>
       if stage.status is some(status) {
-        <Timepiece minute={status.minute} pace={status.pace} above={status.sky}/>
+        <Timepiece
+          minute={status.minute}
+          pace={status.pace}
+          can_rewind={status.can_rewind}
+          above={status.sky}
+        />
         <SkyControls above={status.sky}/>
         <FieldNotes followed={status.followed}/>
         <Ledger carbon={status.carbon}/>

@@ -5,8 +5,10 @@ import ./picture/hunters { Fish }
 import ./picture/layout { ground_y, y_of_altitude, y_of_depth }
 import ./picture/scene { Scene }
 import ./picture/strata
+import ./rules/ocean { Ocean }
 import ./rules/seabed { Band }
 import ./session { Request, Session }
+import ./tag
 import ./world { World }
 
 with test_tabs
@@ -635,10 +637,7 @@ fn ocean_shown(tab: BrowserTab) -> List<Text> {
   tab.click("Close")
   tab.click("Pause")  // This has the panel made afresh.
   wait(frame)
-  rows
-    + tab.texts(css(".clock, .controls > span, .ledger .units, .verdict"))
-    + ["Moon", "Clouds", "Cloud's place", "Ship"].map(slider => tab.value(slider))
-    + ["{tab.is_checked("Lamp")}"]
+  rows + tab.texts(css(".clock, .controls > span, .ledger .units, .verdict")) + sky_shown(tab)
 }
 
 test "a fair test first offers a new moon against a full one, and names what differs" {
@@ -921,4 +920,229 @@ test "a fair test works from the keyboard alone, and fits a phone" {
   for box in ["html", ".fair-test", ".results .data-table"] {
     expect not tab.overflows_horizontally(css(box))
   }
+}
+
+// ## Going back an hour
+
+fn clock(tab: BrowserTab) -> Text { tab.texts(css(".clock"))[0] }
+
+fn is_paused(tab: BrowserTab) -> Bool { tab.attribute("Pause", "aria-pressed") == "true" }
+
+fn play_until(tab: BrowserTab, time: Str, button: Str = "Play") {
+  tab.click(button)
+  for _ in 0..600 {
+    wait(frame)
+    if clock(tab) == time { return }
+  }
+
+  panic("the clock never showed {time}")
+}
+
+// Returns what the clock shows after each press.
+fn rewind(tab: BrowserTab, presses: Int) -> List<Text> {
+  List.filled_by(presses, _ => {
+    tab.click("Rewind")
+    wait(frame)
+    clock(tab)
+  })
+}
+
+fn expect_no_hour_left(tab: BrowserTab) {
+  before = (clock(tab), carbon_shown(tab))
+  expect tab.is_disabled("Rewind")
+  tab.press_in("Rewind", "enter")
+  wait(2 * frame)
+  expect (clock(tab), carbon_shown(tab)) == before
+}
+
+// The ticket gives the pools to within 3%.
+fn expect_pools(tab: BrowserTab, algae: Int, animals: Int) {
+  pools = carbon_shown(tab)
+  expect (pools[1] - algae).abs() * 100 <= algae * 3
+  expect (pools[2] - animals).abs() * 100 <= animals * 3
+}
+
+// The ocean that stood at 05:00 on day 26, on a page that was left to play. That minute falls
+// partway through a frame.
+fn ocean_at_five() -> Ocean {
+  five = opening.minute + 690
+  var twin = World(1)
+  while twin.ocean.minute < five - 3 { twin.advance(0.1) }
+  var sea = copy twin.ocean
+  twin.advance(0.1)
+  while sea.minute < five { sea.step(twin.sky.lighting()) }
+  sea
+}
+
+test "Rewind is dimmed as the page opens, and later goes back to the first hour and pauses" {
+  set_time_limit(8m)
+  tab = open_ocean(is_drawn: false)
+  expect tab.is_disabled("Rewind")
+  tab.press_in("Rewind", "enter")
+  wait(1s)
+  expect not is_paused(tab) and clock(tab) == "Day 25, 18:00" and tab.is_disabled("Rewind")
+
+  play_until(tab, "Day 25, 18:40")
+  expect rewind(tab, 1) == ["Day 25, 18:00"] and is_paused(tab)
+  expect_pools(tab, 1_402_000, 117_000)
+  expect_no_hour_left(tab)
+}
+
+test "Rewind brings the dawn back in the picture, and the same hour comes back the same" {
+  set_time_limit(12m)
+  tab = open_ocean(is_drawn: false)
+  play_until(tab, "Day 26, 07:30")
+  expect rewind(tab, 1) == ["Day 26, 07:00"]
+  expect_pools(tab, 985_000, 359_000)
+  skip(tab, frame)
+  (shallow_by_day, deep_by_day) = (color_near(tab, 0.1, y_at(110)), color_near(tab, 0.1, y_at(300)))
+
+  expect rewind(tab, 2) == ["Day 26, 06:00", "Day 26, 05:00"]
+  expect_pools(tab, 957_000, 433_000)
+  expect has_animals(tab, 0.1, 110) and not has_animals(tab, 0.1, 300)
+  expect brightness(deep_by_day) > 300
+  expect color_near(tab, 0.1, y_at(110)).r > shallow_by_day.r + 60  // Sunlit water has little red.
+
+  (at_five, sea) = (carbon_shown(tab), ocean_at_five())
+  expect at_five[..5]
+    == [sea.air, sea.algae.carbon(), sea.in_guts, sea.pellets.carbon(), sea.seabed.carbon]
+
+  tab.set_gpu_drawing(false)
+  play_until(tab, "Day 26, 06:30")
+  expect rewind(tab, 2) == ["Day 26, 06:00", "Day 26, 05:00"] and carbon_shown(tab) == at_five
+  expect rewind(tab, 3) == ["Day 26, 04:00", "Day 26, 03:00", "Day 26, 02:00"]
+  expect_no_hour_left(tab)
+}
+
+test "Rewind has the latest six hours on fast forward too" {
+  set_time_limit(8m)
+  tab = open_ocean(is_drawn: false)
+  play_until(tab, "Day 26, 09:30", button: "Fast forward")
+  expect rewind(tab, 6) == List.filled_by(6, count => "Day 26, 0{9 - count}:00")
+  expect_pools(tab, 988_000, 416_000)
+  expect_no_hour_left(tab)
+}
+
+fn sky_shown(tab: BrowserTab) -> List<Text> {
+  ["Moon", "Clouds", "Cloud's place", "Ship"].map(slider => tab.value(slider))
+    + ["{tab.is_checked("Lamp")}"]
+}
+
+test "after Rewind the night goes on under a new sky, and going back again restores the old one" {
+  set_time_limit(8m)
+  tab = open_ocean(is_drawn: false)
+  play_until(tab, "Day 26, 00:30")
+  expect rewind(tab, 2) == ["Day 26, 00:00", "Day 25, 23:00"]
+  at_eleven = sky_shown(tab)
+  expect at_eleven == ["44", "2", "33", "67", "true"]
+
+  tab.type("Moon", "0")
+  tab.click("Lamp")
+  play_until(tab, "Day 26, 02:30")
+  expect rewind(tab, 1) == ["Day 26, 02:00"] and not tab.is_checked("Lamp")
+  expect_pools(tab, 792_000, 631_000)
+
+  for (slider, mark) in [("Clouds", "5"), ("Cloud's place", "60"), ("Ship", "20")] {
+    tab.type(slider, mark)
+  }
+
+  expect rewind(tab, 3).last() == "Day 25, 23:00" and sky_shown(tab) == at_eleven
+
+  // The same hours, under a sky that's left alone.
+  play_until(tab, "Day 26, 02:30")
+  _ = rewind(tab, 1)
+  expect_pools(tab, 1_023_000, 409_000)
+}
+
+// How far down each of the track's dots is, in meters.
+fn track_shown(tab: BrowserTab) -> List<F64> {
+  chart = tab.bounding_box(css(".track"))
+  tab.bounding_boxes(css(".track circle:not(.meal)"))
+    .map(dot => (middle_y(dot) - chart.y) / chart.height * 600.0)
+}
+
+test "after Rewind the same krill is followed, and its track ends before the dive" {
+  set_time_limit(8m)
+  tab = open_ocean(is_drawn: false)
+  play_until(tab, "Day 26, 03:30")
+  tab.click("Krill")
+  play_until(tab, "Day 26, 07:30")
+  whole = track_shown(tab)
+  expect whole.size == 13 and whole[12] > 300.0
+
+  _ = rewind(tab, 3)
+  sea = ocean_at_five()
+  krill = sea.grazers[tag.Tag.any(:krill, sea)?.index else panic("there should be a krill")]
+  expect tab.texts(css(".kinds [aria-pressed=true]")) == ["Krill"]
+  expect tab.texts(css(".verdict b"))[0] == "{krill.gut} of 16"
+
+  // Its dots are from 03:30, and then every twenty minutes from 03:40 until 05:00.
+  track = track_shown(tab)
+  expect track.size == 6 and track[..5] == whole[..5]
+  expect (track[5] - F64(krill.at.depth) / 10.0).abs() < 1.0 and track[5] < 200.0
+}
+
+test "a fair test starts from the hour that Rewind went back to, and later presses don't reach it" {
+  set_time_limit(20m)
+  tab = open_ocean(is_drawn: false)
+  play_until(tab, "Day 26, 07:30")
+  _ = rewind(tab, 1)
+  run_test(tab, 1)
+  undisturbed = tab.texts(css("[role=tabpanel]"))
+  expect rows_shown(tab).map(row => row[..4]) == ["A 26", "A 27", "B 26", "B 27"]
+  expect read_line(tab, "a")[0].0 == 7 - 24
+
+  // The first press comes in the same frame as Run.
+  tab.click("Run")
+  expect rewind(tab, 2) == ["Day 26, 06:00", "Day 26, 05:00"] and tab.is_visible("Running…")
+  wait_for_test(tab, 2)
+  expect clock(tab) == "Day 26, 05:00"
+  expect tab.texts(css("[role=tab][aria-selected=true]")) == ["Test 2"]
+  expect tab.texts(css("[role=tabpanel]")) == undisturbed
+
+  tab.click("Test 1")
+  expect tab.texts(css("[role=tabpanel]")) == undisturbed
+}
+
+test "Rewind works from the keyboard, keeps the focus once it's dimmed, and fits a phone" {
+  set_time_limit(8m)
+  tab = open_ocean(is_drawn: false)
+  tab.resize(390, 800)
+  play_until(tab, "Day 25, 19:30")
+  tab.focus("run a fair test")
+  tab.press("tab")
+  for _ in 0..2 { tab.press("enter") }  // Both come before the next frame.
+  wait(frame)
+  expect clock(tab) == "Day 25, 18:00" and tab.is_disabled("Rewind") and tab.is_focused("Rewind")
+  expect not tab.overflows_horizontally(css("html"))
+
+  (button, pause) = (tab.bounding_box("Rewind"), tab.bounding_box("Pause"))
+  expect (middle_y(button) - middle_y(pause)).abs() < 1.0
+  expect 0.0 <= pause.x - button.x - button.width < 16.0
+}
+
+test "Rewind stops at nightfall and says why, and the seabed's record stays as it was" {
+  set_time_limit(8m)
+  tab = open_ocean(is_drawn: false)
+  play_until(tab, "Day 25, 22:30")
+  tab.click("Read the seabed")
+  rows = tab.texts(css("tbody tr:has(.sample)"))
+  tab.click("Close")
+  expect tab.attribute("Rewind", "data-tip") == "Rewind"
+
+  expect rewind(tab, 2) == ["Day 25, 22:00", "Day 25, 21:00"]
+  expect_no_hour_left(tab)
+  expect tab.attribute("Rewind", "data-tip") == "Rewind stops at 21:00, when a band is buried"
+  tab.click("Read the seabed")
+  expect rows[0].starts_with("24*") and tab.texts(css("tbody tr:has(.sample)")) == rows
+}
+
+test "Rewind works while the GPU is away" {
+  set_time_limit(8m)
+  tab = open_ocean(is_drawn: false)
+  play_until(tab, "Day 25, 19:30")
+  tab.lose_gpu(missing_for: 1s)
+  expect rewind(tab, 2) == ["Day 25, 19:00", "Day 25, 18:00"]
+  skip(tab, 3s)
+  expect clock(tab) == "Day 25, 18:00" and has_animals(tab, 0.05, 250)
 }

@@ -21,13 +21,15 @@ pub var nights: List<Night> = []
 
 // A test waits in line with the requests, so it starts from the sky as it was when it was asked
 // for.
-type Errand = obey(Request) | run_test(Plan)
+type Errand = obey(Request) | rewind(shown: Size) | run_test(Plan)
 var errands: List<Errand> = []
 
 // The session belongs to `play`, which carries a request out at the next frame.
 pub fn ask(request: Request) {
   if @status is not none { @errands.push(:obey(request)) }
 }
+
+pub fn ask_to_rewind(shown: Size) { @errands.push(:rewind(shown)) }
 
 pub fn ask_for_test(chosen: Plan) { @errands.push(:run_test(chosen)) }
 
@@ -59,6 +61,12 @@ task play {
     for errand in asked {
       match errand {
         :obey(request) => current.obey(request)
+        :rewind(shown) => {
+          current.rewind(shown)
+
+          // It tells by the minute whether its copy is current, and now a minute can come twice.
+          artist = none
+        }
         :run_test(chosen) => lab.run(chosen, current.world.ocean, current.world.sky)
       }
     }

@@ -2,13 +2,24 @@
 import icons { Icon }
 import ../rules/sky { CloudCount, CloudId, Sky, most_clouds }
 import ../session { Pace }
-import ../stage { ask }
+import ../stage { ask, ask_to_rewind }
 import ./words
 
-pub view Timepiece(minute: Size, pace: Pace, above: Sky) {
+pub view Timepiece(minute: Size, pace: Pace, can_rewind: Bool, above: Sky) {
   <section aria-label="Time">
     <header>
       <h2 class="clock">{words.clock(minute)}</h2>
+
+      // It's never `disabled`, which would take the keyboard's focus away from it.
+      <button
+        class="icon small rewind"
+        aria-label="Rewind"
+        data-tip={words.rewind_tip(minute)}
+        aria-disabled={not can_rewind}
+        on.click={if can_rewind { ask_to_rewind(minute) }}
+      >
+        <Icon name={icons.rewind}/>
+      </button>
       <div class="segmented" role="group" aria-label="Speed">
         for choice in Pace.all {
           <button

@@ -1,10 +1,20 @@
 // How the panel describes the sky.
+import ../rules/ocean { nightfall }
 import ../rules/sky { Sky }
 import ../rules/units { day, hour }
 
 // The clock moves ten minutes at a time, since single minutes go by too fast to read.
 pub fn clock(minute: Size) -> Text {
   "Day {minute / day + 1}, {(minute % day / hour).zero_pad(2)}:{minute % hour / 10}0"
+}
+
+// At nightfall the button is dimmed though earlier hours were played, so it says why.
+pub fn rewind_tip(minute: Size) -> Text {
+  if minute % day / 10 == nightfall / 10 {
+    "Rewind stops at 21:00, when a band is buried"
+  } else {
+    "Rewind"
+  }
 }
 
 const phase_names: [Str; 8] = [
