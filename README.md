@@ -48,12 +48,14 @@ These hold for any light and any run of luck. Each says where its proof stops.
 - **Of two otherwise identical animals, the hungrier never chooses the darker limit.** It always chooses a brighter one. In the same place it picks a shallower depth too, unless it's so dark that both pick the depth where they like to feed. Nor does being easier to see ever make an animal bolder.
 - **An animal chooses as well as it can.** No other limit scores better, by the formula for food and danger in choice.stet. The depth that it picks is the shallowest that's within its limit, in its own column's light, and no higher than where it likes to feed.
 - **An animal swims toward the depth that it picked.** Each takes a turn every ten minutes, and goes at least three quarters of the way, or else as far as it can swim, and never past it. That's give or take 2 m. It picks afresh at each turn, so it can lag behind a changing light.
-- **Buried bands keep their order and thickness,** in every column, and their record of the light too. Each nightfall adds one on top.
+- **Buried bands keep their order and thickness,** in every column, and their record of the light too. Each nightfall adds one on top, and *Rewind* leaves them all as they are.
 - **A band records its night.** In each column it holds just the pellets that landed since the last nightfall, and the average of the light that the ocean was given from 21:00 until 03:00. That leaves out the first 24 bands, which are estimated. That the ocean is given the sky's light is only tested.
 - **The bands are read in order.** Each row that's added to the table has its own band's number, carbon and average light, and the rows that are made for the picture are the newest bands, newest first. Of the newest 256, a band is only left out if it's under 35,000 units in every column. That this puts it out of sight is only tested, as are drawing the bands and pointing at them.
 - **The page's ocean always has 100,000 animals.** Sending them all to the GPU is only tested.
 - An animal only feeds in the top 120 m, apart from the meal that it's given before you arrive, and no pellet is ever above 200 m. Algae only get fewer where there's an animal. A pellet starts at an animal, and goes straight down every minute, with all of its carbon, until it lands. That a meal comes out of the algae, and a pellet out of the animal's own gut, is proved of each act, and not of a whole step.
 - No press, drag or control changes the ocean itself, apart from *Rewind*.
+- ***Rewind* only brings back an ocean that really stood at that hour,** with every animal, cell, pellet and band, and even its luck. It's the last whole hour before the time that the press was given. A press pauses, keeps the same animal followed, and forgets just the later hours, and with no hour to go back to it changes nothing. It brings back the sky that was remembered with that ocean. That this is the sky of that hour, and that a press is given the time on the clock, are only tested.
+- **Remembering has no effect on the ocean,** which at each frame is just what the usual rules make of it under that frame's light. The page has the latest hours and no more than six, and playing only makes it forget one when six later ones have struck, or a night has begun.
 - **A side of a fair test depends only on where it started, and on its own sky.** Each hour that it plays is just what the usual rules make of its own ocean, under a sky where only the time of day changes. So all of the above about an ocean holds for each copy, with its own 1,000,000,000 units. That sky has the moon, clouds and lamp that the side was given, with the clouds and ship where they were. That the page gives each side the right setting and the ocean on the screen is only tested.
 - **A side's figures are from the right nights.** Those are the next to begin, as many as were asked for, and it ends as the last one is buried. Each row has its own band's number, light and carbon, the algae at that nightfall, and the average depth at that midnight to the nearest meter. Putting them on the page and in the download is only tested.
 - **A test's verdict follows the rule for its sentence,** for any two totals, and a plan lists just the settings that differ, and is unfair just when several do. Adding up the totals and wording the sentences are only tested.
@@ -67,6 +69,7 @@ These hold for any light and any run of luck. Each says where its proof stops.
 - The light that the sun, moon, clouds and lamp give, and dragging them.
 - That a fair test leaves the ocean on the screen, its sky and its record alone. It's only given copies, which the compiler keeps apart, and a test compares the page before and after.
 - A fair test's figures for the ticket's cases, its progress, *Cancel*, its numbering, its chart and bands, and using it from the keyboard at 390 pixels wide. Its speed was only measured by hand: on four cores with drawing turned off, four nights took 12 to 15 seconds, against 60 on fast forward. So was its notice that the browser couldn't start it.
+- *Rewind*'s figures for the ticket's cases, the picture and the track after a press, when it's dimmed, that it leaves a fair test alone, and using it from the keyboard at 390 pixels wide. Its speed was only measured by hand, in Chromium with drawing turned off. Remembering an hour takes about 3 ms, the six hold 10 to 20 MB, and the frame rate is what it was at both speeds. A press takes 15 to 60 ms.
 - What the picture and the panel show. The tests look at sample pixels for each kind of thing, on a software GPU, and one plays on to 53 bands to find the top ones in their places. It hasn't been run on a real GPU.
 
 ### Checked as it runs
@@ -94,6 +97,6 @@ It doesn't hold from place to place within one band, which is often thinnest nea
 
 ## The code
 
-It's all in site/src. **rules/** is the simulation, so start at ocean.stet and choice.stet. It runs on the CPU, in whole numbers apart from the sky. **picture/** draws it, starting from painter.stet, and **panel/** has the words and controls. session.stet joins the world to the viewer, and stage.stet runs the frames. **fair_test/** has the fair test's rules, starting from trial.stet, and lab.stet runs each side in a worker.
+It's all in site/src. **rules/** is the simulation, so start at ocean.stet and choice.stet. It runs on the CPU, in whole numbers apart from the sky. **picture/** draws it, starting from painter.stet, and **panel/** has the words and controls. world.stet plays it and remembers its hours, session.stet joins that to the viewer, and stage.stet runs the frames. **fair_test/** has the fair test's rules, starting from trial.stet, and lab.stet runs each side in a worker.
 
 The page uses Stet's look, icons, tooltips, dialog, tabs and data_table. The fair test is in the panel and not in a dialog, which would block the controls, and its chart is drawn by hand, since there's no part for one. It leaves out shortcuts, since each of its few controls already takes the keyboard, and zoomable, since a drag here moves things in the sky, and the lens draws the animals afresh instead of enlarging the picture.
