@@ -42,27 +42,41 @@ The panel's sliders move the moon, each cloud and the ship from the keyboard, an
 
 ### Proved
 
-These hold for any light and any run of luck. Each says where its proof stops.
+These hold for any light and any run of luck. They're about the simulation, and the figures that it gives the page. That each control is joined to the right rule, and that the picture, the panel and the download show those figures rightly, is only tested.
 
-- **Carbon is conserved.** The air, algae, animals, pellets and sediment always hold 1,000,000,000 whole units between them. In the status that's made for the panel, each of the five counts is what its own pool holds at that moment. Showing each in the right row is only tested.
-- **Of two otherwise identical animals, the hungrier never chooses the darker limit.** It always chooses a brighter one. In the same place it picks a shallower depth too, unless it's so dark that both pick the depth where they like to feed. Nor does being easier to see ever make an animal bolder.
-- **An animal chooses as well as it can.** No other limit scores better, by the formula for food and danger in choice.stet. The depth that it picks is the shallowest that's within its limit, in its own column's light, and no higher than where it likes to feed.
-- **An animal swims toward the depth that it picked.** Each takes a turn every ten minutes, and goes at least three quarters of the way, or else as far as it can swim, and never past it. That's give or take 2 m. It picks afresh at each turn, so it can lag behind a changing light.
+**The ocean**
+
+- **Carbon is conserved.** The air, algae, animals, pellets and sediment always hold 1,000,000,000 whole units between them, and each of the panel's five counts is what that pool holds.
+- **There are always 100,000 animals.**
+- **Of two otherwise identical animals, the hungrier always chooses the brighter limit.** In the same place it picks a shallower depth too, unless it's so dark that both pick the depth where they like to feed. Being easier to see never makes an animal bolder.
+- **An animal chooses as well as it can.** No other limit scores better, by the formula for food and danger in choice.stet. It picks the shallowest depth that's within its limit, but no shallower than where it likes to feed.
+- **An animal swims toward the depth that it picked.** Every ten minutes it picks afresh, and goes at least three quarters of the way, or as far as it can swim. It never goes past. That's all give or take 2 m.
+- **Animals only feed in the top 120 m,** apart from one meal before you arrive, and algae only get fewer where there's an animal. Each bite comes out of the algae, and each pellet out of the animal's gut. That nothing else fills or empties a gut, apart from breathing, isn't proved.
+- **A pellet starts at an animal,** at least 200 m down, and sinks straight to the seabed with all of its carbon.
+- **No press, drag or control changes the ocean itself,** apart from *Rewind*.
+
+**The seabed**
+
 - **Buried bands keep their order and thickness,** in every column, and their record of the light too. Each nightfall adds one on top, and *Rewind* leaves them all as they are.
-- **A band records its night.** In each column it holds just the pellets that landed since the last nightfall, and the average of the light that the ocean was given from 21:00 until 03:00. That leaves out the first 24 bands, which are estimated. That the ocean is given the sky's light is only tested.
-- **The bands are read in order.** Each row that's added to the table has its own band's number, carbon and average light, and the rows that are made for the picture are the newest bands, newest first. Of the newest 256, a band is only left out if it's under 35,000 units in every column. That this puts it out of sight is only tested, as are drawing the bands and pointing at them.
-- **The page's ocean always has 100,000 animals.** Sending them all to the GPU is only tested.
-- An animal only feeds in the top 120 m, apart from the meal that it's given before you arrive, and no pellet is ever above 200 m. Algae only get fewer where there's an animal. A pellet starts at an animal, and goes straight down every minute, with all of its carbon, until it lands. That a meal comes out of the algae, and a pellet out of the animal's own gut, is proved of each act, and not of a whole step.
-- No press, drag or control changes the ocean itself, apart from *Rewind*.
-- ***Rewind* only brings back an ocean that really stood at that hour,** with every animal, cell, pellet and band, and even its luck. It's the last whole hour before the time that the press was given. A press pauses, keeps the same animal followed, and forgets just the later hours, and with no hour to go back to it changes nothing. It brings back the sky that was remembered with that ocean. That this is the sky of that hour, and that a press is given the time on the clock, are only tested.
-- **Remembering has no effect on the ocean,** which at each frame is just what the usual rules make of it under that frame's light. The page has the latest hours and no more than six, and playing only makes it forget one when six later ones have struck, or a night has begun.
-- **A side of a fair test depends only on where it started, and on its own sky.** Each hour that it plays is just what the usual rules make of its own ocean, under a sky where only the time of day changes. So all of the above about an ocean holds for each copy, with its own 1,000,000,000 units. That sky has the moon, clouds and lamp that the side was given, with the clouds and ship where they were. That the page gives each side the right setting and the ocean on the screen is only tested.
-- **A side's figures are from the right nights.** Those are the next to begin, as many as were asked for, and it ends as the last one is buried. Each row has its own band's number, light and carbon, the algae at that nightfall, and the average depth at that midnight to the nearest meter. Putting them on the page and in the download is only tested.
-- **A test's verdict follows the rule for its sentence,** for any two totals, and a plan lists just the settings that differ, and is unfair just when several do. Adding up the totals and wording the sentences are only tested.
+- **A band records its night.** In each column it holds just the pellets that landed from one nightfall to the next, and the average light from 21:00 until 03:00. That leaves out the first 24 bands, which are estimated.
+- **The bands are read in order.** Each row of the table has its own band's number, carbon and average light. The picture is given the newest 256 bands, newest first, and only leaves one out if at least 35,000 units lie on top of it in every column. That this much puts it out of sight is only tested.
+
+**Going back**
+
+- ***Rewind* only brings back an ocean that really stood at that hour,** with every animal, pellet and band, all the algae, and even its luck. It brings back the sky that was remembered with it. That this is the sky of that hour, and that a press picks the right hour from the clock, are only tested.
+- **Going back pauses the ocean,** keeps the same animal followed, and forgets just the later hours. A press for an hour that isn't remembered changes nothing. At 20:50 that can happen with the button still lit, which is a bug that's in REVIEWS.md.
+- **The page remembers the latest hours,** six at most. Playing only makes it forget one when six later ones have struck, or at 21:00, when it forgets all the earlier ones.
+- **Remembering has no effect on the ocean,** which follows the usual rules under the sky's light.
+
+**A fair test**
+
+- **A side depends only on where it started, and on its own sky.** That sky has the side's moon, clouds and lamp, with the clouds and ship held where they were, and only its time of day changes. Each side keeps the ocean's rules, with its own 1,000,000,000 units. That it's given the right setting, and the ocean on the screen, is only tested.
+- **A side's figures are from the right nights.** Those are the next to begin, as many as were asked for, and it ends as the last one is buried. Each row has its own band's number, light and carbon, the algae at that nightfall, and the average depth at that midnight to the nearest meter.
+- **The verdict follows [the rule for its sentence](#a-fair-test),** for any two totals. A test lists just the settings that differ, and is called unfair just when several do. Adding up the totals and wording the sentences are only tested.
 
 ### Only tested
 
-- That the carbon moves at all: algae grow in sunlight, and animals do eat, breathe and release pellets.
+- That time passes at the speed that's chosen, and that the carbon moves at all: algae grow in sunlight, and animals do eat, breathe and release pellets.
 - That a bright night leaves a thinner band, as the next section has it.
 - That the estimated bands match played ones. A test plays those 24 nights with 100,000 animals. Each band's carbon is within 10%, and their total within 2%.
 - That the ocean which you first see goes on as a played one would. Its next three bands are within 5%.
