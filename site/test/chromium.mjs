@@ -7,7 +7,7 @@ import { tmpdir } from "node:os";
 import { extname, join } from "node:path";
 
 const types = { ".html": "text/html", ".css": "text/css", ".js": "text/javascript" };
-const keyCodes = { Tab: 9, Enter: 13, PageUp: 33, PageDown: 34, End: 35, Home: 36, ArrowUp: 38, ArrowDown: 40 };
+const keyCodes = { Tab: 9, Enter: 13, Escape: 27, PageDown: 34, ArrowUp: 38, ArrowDown: 40 };
 
 async function serve(folder) {
   const server = createServer(async (request, response) => {
@@ -38,7 +38,7 @@ function connect(browser) {
 // This runs in the page. Nothing is drawn, which is slow in software, and each frame counts for a
 // tenth of a second, however fast the machine is.
 function prepare() {
-  GPUQueue.prototype.submit = () => {};
+  GPURenderPassEncoder.prototype.draw = () => {};
   const request = requestAnimationFrame;
   let last, frames = 0;
   window.requestAnimationFrame = callback => request(time => {
@@ -56,6 +56,7 @@ export async function withTab(flags, use) {
     "--headless", "--remote-debugging-pipe", `--user-data-dir=${profile}`,
     "--disable-background-networking", "--disable-smooth-scrolling",
     "--enable-unsafe-webgpu", "--use-webgpu-adapter=swiftshader", "--enable-unsafe-swiftshader",
+    "--enable-features=Vulkan", "--use-vulkan=swiftshader", "--use-angle=swiftshader",
     ...(process.getuid() === 0 ? ["--no-sandbox"] : []), // Root can't have Chromium's sandbox.
     ...flags,
   ], { stdio: ["ignore", "ignore", "ignore", "pipe", "pipe"] });

@@ -13,6 +13,22 @@ async function pauseAtStart() {
   document.querySelector("[aria-label=Pause]").click();
 }
 
+// A full moon and the lamp leave a very bright night 25, and six clouds a very dark night 26.
+async function playTheLongestWords() {
+  const slide = (id, value) => Object.assign(document.getElementById(id), { value })
+    .dispatchEvent(new Event("input", { bubbles: true }));
+  const playUntil = async time => {
+    while (document.querySelector(".clock").textContent < time) await nextFrame();
+  };
+
+  document.querySelector("[aria-label='Fast forward']").click();
+  slide("moon", 50), slide("clouds", 0);
+  await playUntil("Day 26, 12:00");
+  slide("moon", 0), slide("clouds", 6), document.querySelector(".controls [role=switch]").click();
+  await playUntil("Day 27, 22:00");
+  document.querySelector("[aria-label=Pause]").click();
+}
+
 // Whatever can be read in full just now, and whatever is wider than the box that clips it.
 async function look() {
   for (let frame = 0; frame < 3 || document.getAnimations().length > 0; frame++) await nextFrame();
@@ -46,6 +62,35 @@ async function openRecord(tab, width, height) {
   await tab.press("Enter");
 }
 
+// Presses a key until nothing new has come into sight for a while, and returns each view on the way.
+async function scroll(tab, key) {
+  const views = [await tab.run(look)];
+  while (views.length < 4 || new Set(views.slice(-4).map(view => JSON.stringify(view))).size > 1) {
+    await tab.press(key);
+    views.push(await tab.run(look));
+  }
+
+  return views;
+}
+
+async function checkEveryRow(tab, width, height) {
+  await openRecord(tab, width, height);
+  await tab.press("Tab");
+  const views = await scroll(tab, "PageDown");
+  await tab.press("Escape");
+
+  const rows = [...new Set(views.flatMap(view => view.rows))];
+  assert.deepEqual(rows.map(row => parseInt(row)), Array.from({ length: 26 }, (_, age) => 26 - age));
+  assert.match(rows.slice(0, 2).join(), /^26 Very dark [\d,]+,25 Very bright [\d,]+$/);
+  assert.deepEqual(views.flatMap(view => view.tooWide), []);
+
+  // Those are the title, Close, the text, three headings and the footnote.
+  assert.equal(new Set(views.flatMap(view => view.words)).size, 7);
+}
+
+// The page changes its layout at 736 pixels wide, and the record is narrower below about 400.
+const windows = [[360, 640], [375, 900], [400, 560], [736, 1400], [737, 700], [1280, 800], [2560, 1300]];
+
 for (const [name, flags] of Object.entries(browsers)) {
   await test(`${name}, the first figure and its heading show in full`, t => withTab(flags, async tab => {
     await tab.run(pauseAtStart);
@@ -59,6 +104,14 @@ for (const [name, flags] of Object.entries(browsers)) {
         assert.deepEqual(tooWide, []);
       });
       await tab.press("Enter"); // Close has the focus.
+    }
+  }));
+
+  await test(`${name}, every row and word can be read in full`, t => withTab(flags, async tab => {
+    await tab.run(pauseAtStart);
+    await tab.run(playTheLongestWords);
+    for (const [width, height] of windows) {
+      await t.test(`at ${width} by ${height}`, () => checkEveryRow(tab, width, height));
     }
   }));
 }
