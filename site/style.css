@@ -57,10 +57,18 @@ aside .verdict { min-height: 3lh; }
 .bar { height: 0.45rem; border-radius: 1rem; background: var(--rule); overflow: hidden; }
 .bar span { display: block; height: 100%; }
 
-.core-log { width: min(21.5rem, 100vw); padding: 1rem; background: var(--deep); }
+/* The table gets the height that the words leave, so that it has the only scroll bar. */
+.core-log { display: flex; flex-direction: column; width: min(21.5rem, 100vw); padding: 1rem; background: var(--deep); }
+.core-log > * { margin-block: 0 0.6rem; }
 .core-log::backdrop { background: none; backdrop-filter: none; }
 .core-log :is(table, thead, tbody, tr, th, td) { background: var(--deep); border-color: var(--rule); box-shadow: none; }
-.core-log p { margin-block: 0.6rem; }
+
+/* The columns share the width that there is, and none gets less than its words need. */
+.core-log table { table-layout: auto; min-width: 0; }
+.core-log :is(th, td) { width: auto; padding-inline: 6px; }
+.core-log td { white-space: normal; overflow-wrap: normal; }
+.core-log th:first-child { width: 24%; }
+.core-log th:last-child { width: 30%; }
 .sample { display: inline-block; width: 1.6rem; margin-left: 0.5rem; vertical-align: middle; }
 
 /* The fair test */

@@ -32,9 +32,9 @@ pub view CoreLog(nights: List<Night>) {
 
 view Nights(nights: List<Night>) {
   live columns = [
-    data_table.column("number", "Night", width: 80),
-    data_table.column("light", "Light", width: 125),
-    data_table.column("carbon", "Carbon", width: 90),
+    data_table.column("number", "Night"),
+    data_table.column("light", "Light"),
+    data_table.column("carbon", "Carbon"),
   ]
   live table = data_table.table(
     nights,
@@ -44,12 +44,7 @@ view Nights(nights: List<Night>) {
     is_paged: false,
   )
 
-  <data_table.Table
-    table={@table}
-    label="Nights"
-    cards={false}
-    style.max-height="calc(100dvh - 15rem)"
-  >
+  <data_table.Table table={@table} label="Nights" cards={false}>
     view cell(night, field) {
       match field {
         "number" => if night.is_estimated() { "{night.number}*" } else { "{night.number}" }
