@@ -115,3 +115,20 @@ for (const [name, flags] of Object.entries(browsers)) {
     }
   }));
 }
+
+await test("zoomed in, keys reach the first rows, the last and the footnote", t => withTab([], async tab => {
+  await tab.run(pauseAtStart);
+  for (const [width, height] of [[546, 260], [455, 217]]) {
+    await openRecord(tab, width, height);
+    const views = await scroll(tab, "ArrowDown");
+    await tab.press("Enter");
+    await t.test(`at ${width} by ${height}`, async () => {
+      const together = (...rows) => views.findIndex(view => rows.every(row => view.rows.includes(row)));
+      const first = together("23* Dark 523,956", "22* Dark 522,729", "21* Dark 527,516");
+      const last = together("3* Dim 473,676", "2* Bright 326,951", "1* Bright 330,842");
+      assert.ok(0 <= first && first < last);
+      assert.ok(views.at(-1).words.some(words => words.startsWith("* This was before you came")));
+      assert.equal(await tab.run(() => document.querySelector(".core-log")), null);
+    });
+  }
+}));
