@@ -7,7 +7,7 @@ import { tmpdir } from "node:os";
 import { extname, join } from "node:path";
 
 const types = { ".html": "text/html", ".css": "text/css", ".js": "text/javascript" };
-const keyCodes = { Tab: 9, Enter: 13, Escape: 27, PageDown: 34, ArrowUp: 38, ArrowDown: 40 };
+const keyCodes = { Tab: 9, Enter: 13, PageUp: 33, PageDown: 34, ArrowDown: 40 };
 
 async function serve(folder) {
   const server = createServer(async (request, response) => {
@@ -85,8 +85,8 @@ export async function withTab(flags, use) {
         return result.value;
       },
 
-      async press(key) {
-        const event = { key, code: key, windowsVirtualKeyCode: keyCodes[key] };
+      async press(key, { shift } = {}) {
+        const event = { key, code: key, windowsVirtualKeyCode: keyCodes[key], modifiers: shift ? 8 : 0 };
         await send("Input.dispatchKeyEvent", { type: "keyDown", text: key === "Enter" ? "\r" : "", ...event });
         await send("Input.dispatchKeyEvent", { type: "keyUp", ...event });
       },

@@ -75,11 +75,18 @@ async function scroll(tab, key) {
 
 async function checkEveryRow(tab, width, height) {
   await openRecord(tab, width, height);
+  const views = [await tab.run(look)];
   await tab.press("Tab");
-  const views = await scroll(tab, "PageDown");
-  await tab.press("Escape");
+  views.push(...await scroll(tab, "PageUp"), ...await scroll(tab, "PageDown"));
+  await tab.press("Tab", { shift: true });
+  const { words } = await tab.run(look);
+  await tab.press("Enter");
+  assert.ok(words.includes("Close"));
+  assert.equal(await tab.run(() => document.querySelector(".core-log")), null);
 
-  const rows = [...new Set(views.flatMap(view => view.rows))];
+  // A row only counts when it's one of at least three.
+  const rows = [...new Set(views.flatMap(view => view.rows.length >= 3 ? view.rows : []))]
+    .sort((a, b) => parseInt(b) - parseInt(a));
   assert.deepEqual(rows.map(row => parseInt(row)), Array.from({ length: 26 }, (_, age) => 26 - age));
   assert.match(rows.slice(0, 2).join(), /^26 Very dark [\d,]+,25 Very bright [\d,]+$/);
   assert.deepEqual(views.flatMap(view => view.tooWide), []);
@@ -89,7 +96,8 @@ async function checkEveryRow(tab, width, height) {
 }
 
 // The page changes its layout at 736 pixels wide, and the record is narrower below about 400.
-const windows = [[360, 640], [375, 900], [400, 560], [736, 1400], [737, 700], [1280, 800], [2560, 1300]];
+const tallWindows = [[360, 640], [375, 900], [400, 560], [736, 1400], [737, 700], [1280, 800], [2560, 1300]];
+const shortWindows = [[360, 217], [455, 217], [546, 260], [683, 325], [1280, 400], [360, 512], [360, 513]];
 
 for (const [name, flags] of Object.entries(browsers)) {
   await test(`${name}, the first figure and its heading show in full`, t => withTab(flags, async tab => {
@@ -110,7 +118,7 @@ for (const [name, flags] of Object.entries(browsers)) {
   await test(`${name}, every row and word can be read in full`, t => withTab(flags, async tab => {
     await tab.run(pauseAtStart);
     await tab.run(playTheLongestWords);
-    for (const [width, height] of windows) {
+    for (const [width, height] of [...tallWindows, ...shortWindows]) {
       await t.test(`at ${width} by ${height}`, () => checkEveryRow(tab, width, height));
     }
   }));
