@@ -71,6 +71,14 @@ aside .verdict { min-height: 3lh; }
 .core-log th:last-child { width: 30%; }
 .sample { display: inline-block; width: 1.6rem; margin-left: 0.5rem; vertical-align: middle; }
 
+/* In a short window the words would leave no room, so they scroll away with the rows. */
+@media (max-height: 32rem) {
+  .core-log { display: block; scroll-padding-top: 4rem; }
+  .core-log .data-table { overflow: visible; }
+  .core-log th { top: -1rem; }
+  .core-log :is(tr, td) { height: auto; }
+}
+
 /* The fair test */
 
 .sides { display: grid; grid-template-columns: 1rem minmax(0, 1fr) 4.2rem auto; align-items: center; gap: 0.3rem 0.6rem; margin-top: 0.5rem; }

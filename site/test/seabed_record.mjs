@@ -1,7 +1,7 @@
 #!/usr/bin/env node
 // Reads the seabed's record as a person would see it, with and without scroll bars that take up room.
 import assert from "node:assert/strict";
-import { test } from "node:test";
+import { suite, test } from "node:test";
 import { withTab } from "./chromium.mjs";
 
 const browsers = { "with scroll bars": [], "without scroll bars": ["--hide-scrollbars"] };
@@ -99,44 +99,46 @@ async function checkEveryRow(tab, width, height) {
 const tallWindows = [[360, 640], [375, 900], [400, 560], [736, 1400], [737, 700], [1280, 800], [2560, 1300]];
 const shortWindows = [[360, 217], [455, 217], [546, 260], [683, 325], [1280, 400], [360, 512], [360, 513]];
 
-for (const [name, flags] of Object.entries(browsers)) {
-  await test(`${name}, the first figure and its heading show in full`, t => withTab(flags, async tab => {
-    await tab.run(pauseAtStart);
-    assert.equal(await tab.run(() => innerWidth - document.body.clientWidth), flags.length ? 0 : 15);
-    for (const [width, height] of [[1024, 768], [1280, 800], [1366, 650], [1920, 1080], [360, 640]]) {
-      await openRecord(tab, width, height);
-      const { words, rows, tooWide } = await tab.run(look);
-      await t.test(`at ${width} by ${height}`, () => {
-        assert.equal(rows[0], "23* Dark 523,956");
-        assert.ok(words.includes("Carbon"));
-        assert.deepEqual(tooWide, []);
-      });
-      await tab.press("Enter"); // Close has the focus.
-    }
-  }));
+suite("the seabed's record", { concurrency: true }, () => {
+  for (const [name, flags] of Object.entries(browsers)) {
+    test(`${name}, the first figure and its heading show in full`, t => withTab(flags, async tab => {
+      await tab.run(pauseAtStart);
+      assert.equal(await tab.run(() => innerWidth - document.body.clientWidth), flags.length ? 0 : 15);
+      for (const [width, height] of [[1024, 768], [1280, 800], [1366, 650], [1920, 1080], [360, 640]]) {
+        await openRecord(tab, width, height);
+        const { words, rows, tooWide } = await tab.run(look);
+        await t.test(`at ${width} by ${height}`, () => {
+          assert.equal(rows[0], "23* Dark 523,956");
+          assert.ok(words.includes("Carbon"));
+          assert.deepEqual(tooWide, []);
+        });
+        await tab.press("Enter"); // Close has the focus.
+      }
+    }));
 
-  await test(`${name}, every row and word can be read in full`, t => withTab(flags, async tab => {
-    await tab.run(pauseAtStart);
-    await tab.run(playTheLongestWords);
-    for (const [width, height] of [...tallWindows, ...shortWindows]) {
-      await t.test(`at ${width} by ${height}`, () => checkEveryRow(tab, width, height));
-    }
-  }));
-}
-
-await test("zoomed in, keys reach the first rows, the last and the footnote", t => withTab([], async tab => {
-  await tab.run(pauseAtStart);
-  for (const [width, height] of [[546, 260], [455, 217]]) {
-    await openRecord(tab, width, height);
-    const views = await scroll(tab, "ArrowDown");
-    await tab.press("Enter");
-    await t.test(`at ${width} by ${height}`, async () => {
-      const together = (...rows) => views.findIndex(view => rows.every(row => view.rows.includes(row)));
-      const first = together("23* Dark 523,956", "22* Dark 522,729", "21* Dark 527,516");
-      const last = together("3* Dim 473,676", "2* Bright 326,951", "1* Bright 330,842");
-      assert.ok(0 <= first && first < last);
-      assert.ok(views.at(-1).words.some(words => words.startsWith("* This was before you came")));
-      assert.equal(await tab.run(() => document.querySelector(".core-log")), null);
-    });
+    test(`${name}, every row and word can be read in full`, t => withTab(flags, async tab => {
+      await tab.run(pauseAtStart);
+      await tab.run(playTheLongestWords);
+      for (const [width, height] of [...tallWindows, ...shortWindows]) {
+        await t.test(`at ${width} by ${height}`, () => checkEveryRow(tab, width, height));
+      }
+    }));
   }
-}));
+
+  test("zoomed in, keys reach the first rows, the last and the footnote", t => withTab([], async tab => {
+    await tab.run(pauseAtStart);
+    for (const [width, height] of [[546, 260], [455, 217]]) {
+      await openRecord(tab, width, height);
+      const views = await scroll(tab, "ArrowDown");
+      await tab.press("Enter");
+      await t.test(`at ${width} by ${height}`, async () => {
+        const together = (...rows) => views.findIndex(view => rows.every(row => view.rows.includes(row)));
+        const first = together("23* Dark 523,956", "22* Dark 522,729", "21* Dark 527,516");
+        const last = together("3* Dim 473,676", "2* Bright 326,951", "1* Bright 330,842");
+        assert.ok(0 <= first && first < last);
+        assert.ok(views.at(-1).words.some(words => words.startsWith("* This was before you came")));
+        assert.equal(await tab.run(() => document.querySelector(".core-log")), null);
+      });
+    }
+  }));
+});
