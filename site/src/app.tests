@@ -1146,3 +1146,48 @@ test "Rewind works while the GPU is away" {
   skip(tab, 3s)
   expect clock(tab) == "Day 25, 18:00" and has_animals(tab, 0.05, 250)
 }
+
+fn open_playing(rate: Int, speed: Str) -> BrowserTab {
+  tab = open_blank_tab()
+  tab.add_gpu()
+  tab.resize(500, 500)
+  tab.set_frame_rate(rate)
+  tab.visit("/")
+  tab.set_gpu_drawing(false)
+  wait(200ms)
+  tab.click(speed)
+  tab
+}
+
+fn record_shown(tab: BrowserTab) -> List<Text> {
+  tab.click("Read the seabed")
+  rows = tab.texts(css("tbody tr:has(.sample)"))
+  tab.click("Close")
+  rows
+}
+
+test "on a fresh page, Rewind goes back in the last frames of 20:50, and is dimmed in the next" {
+  set_time_limit(12m)
+  rate = each(60, 30)
+  (speed, nearly_nine) = each(("Play", 8520ms), ("Fast forward", 2110ms))
+  var tab = open_playing(rate, speed), frames_later = 0
+  wait(nearly_nine)
+  while clock(tab) == "Day 25, 20:50" {
+    expect rewind(tab, 1) == ["Day 25, 20:00"] and is_paused(tab)
+    expect record_shown(tab)[0] == "23* Dark 523,956"
+    tab.close()
+
+    tab = open_playing(rate, speed)
+    frames_later += 1
+    wait(nearly_nine + 1s / rate * frames_later)
+  }
+
+  expect frames_later > 0 and clock(tab) == "Day 25, 21:00" and tab.is_disabled("Rewind")
+  tab.press_in("Rewind", "enter")
+  expect becomes_true(2s, () => clock(tab) == "Day 25, 21:30")
+  tab.click("Pause")
+  buried = record_shown(tab)
+  expect buried[0].starts_with("24*")
+  expect (figure(buried[0].cut_last(' ').1 else "") - 477_000).abs() < 5000
+  expect rewind(tab, 1) == ["Day 25, 21:00"] and record_shown(tab) == buried
+}
