@@ -70,10 +70,11 @@ fn Session.press(edit self, spot: Spot) {
 
 // `shown` is the minute that the clock was drawn for.
 pub fn Session.rewind(edit self, shown: Size) {
+  claim @pace == :paused
   claim if (old @world).can_rewind(shown) {
-    @world.went_back_from(old @world, shown) and @pace == :paused
+    @world.went_back_from(old @world, shown)
   } else {
-    identical(self, old self)
+    identical(self, Session { ..old self, pace: :paused })
   }
 
   claim @world.ocean.seabed.bands == old @world.ocean.seabed.bands

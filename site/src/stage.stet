@@ -83,6 +83,9 @@ task play {
       last_published = now
     }
 
+    // A press is carried out before time moves again, so a Rewind that's left lit will work.
+    prove if @status is some(shown) and shown.can_rewind { current.world.can_rewind(shown.minute) }
+
     // The GPU may have gone and come back between two frames.
     if replace(edit @was_gpu_lost, false) { artist = none }
     graphics.resize_to_display(canvas, most_pixels: 2_500_000)
