@@ -1170,9 +1170,10 @@ test "on a fresh page, Rewind goes back in the last frames of 20:50, and is dimm
   set_time_limit(12m)
   rate = each(60, 30)
   (speed, nearly_nine) = each(("Play", 8520ms), ("Fast forward", 2110ms))
-  var tab = open_playing(rate, speed), frames_later = 0
+  var tab = open_playing(rate, speed), frames_later = 0, last_shown = ""
   wait(nearly_nine)
-  while clock(tab) == "Day 25, 20:50" {
+  while clock(tab) < "Day 25, 21:00" {
+    last_shown = clock(tab)
     expect rewind(tab, 1) == ["Day 25, 20:00"] and is_paused(tab)
     expect record_shown(tab)[0] == "23* Dark 523,956"
     tab.close()
@@ -1182,7 +1183,9 @@ test "on a fresh page, Rewind goes back in the last frames of 20:50, and is dimm
     wait(nearly_nine + 1s / rate * frames_later)
   }
 
-  expect frames_later > 0 and clock(tab) == "Day 25, 21:00" and tab.is_disabled("Rewind")
+  expect last_shown == "Day 25, 20:50"
+    and clock(tab) == "Day 25, 21:00"
+    and tab.is_disabled("Rewind")
   tab.press_in("Rewind", "enter")
   expect becomes_true(2s, () => clock(tab) == "Day 25, 21:30")
   tab.click("Pause")

@@ -80,9 +80,11 @@ pub fn Session.rewind(edit self, shown: Size) {
   claim @world.ocean.seabed.bands == old @world.ocean.seabed.bands
   claim @followed?.index == old @followed?.index
 
+  @pace = :paused
+
+  // An earlier press in the same frame may have gone back as far as there is to go.
   if not @world.can_rewind(shown) { return }
   @world.rewind(shown)
-  @pace = :paused
   @hand.drop_grip()  // Otherwise what's held would jump straight back to the pointer.
   if edit @followed is some(tagged) { tagged.rewind(@world.ocean) }
 }
@@ -112,6 +114,7 @@ pub type Cursor = plain | grab | grabbing
 pub fn Session.status(self) -> Status {
   claim result.carbon.is_true_of(@world.ocean) and result.carbon.total() == 1_000_000_000
   claim result.minute == @world.ocean.minute
+  claim result.can_rewind == @world.can_rewind(result.minute)
 
   Status {
     minute: @world.ocean.minute,

@@ -76,3 +76,13 @@ test "an animal that was chosen since the hour stays followed, and its track sta
   expect profile.track.map(fix => (fix.minute, fix.depth))
     == [(opening.minute + 30, profile.animal.at.depth)]
 }
+
+test "a second press before the next frame pauses again, though there's no earlier hour" {
+  var current = past_the_first_hour()
+  shown = current.status().minute
+  current.rewind(shown)
+  current.obey(:set_pace(:fast))
+  current.rewind(shown)
+  current.advance(0.1)
+  expect current.status().minute == opening.minute + 30
+}

@@ -77,14 +77,8 @@ task play {
       continue
     }
 
-    current.advance(seconds)
-    if not asked.is_empty() or @status is none or now - last_published > panel_interval {
-      publish(current)
-      last_published = now
-    }
-
-    // A press is carried out before time moves again, so a Rewind that's left lit will work.
-    prove if @status is some(shown) and shown.can_rewind { current.world.can_rewind(shown.minute) }
+    is_panel_due = not asked.is_empty() or now - last_published > panel_interval
+    if pass_time(edit current, seconds, is_panel_due) { last_published = now }
 
     // The GPU may have gone and come back between two frames.
     if replace(edit @was_gpu_lost, false) { artist = none }
@@ -92,6 +86,21 @@ task play {
     if artist is none { artist = Painter(current.world) }
     if edit artist is some(ready) { ready.paint(canvas, current.world, current.followed?.index) }
   }
+}
+
+// Returns whether it published. The panel's figures may lag, but it can't go on offering an hour
+// that nightfall has taken.
+fn pass_time(edit current: Session, seconds: F64, is_panel_due: Bool) -> Bool {
+  // A press is carried out before time moves again, so a Rewind that's left lit will work.
+  claim if @status is some(shown) and shown.can_rewind { current.world.can_rewind(shown.minute) }
+
+  current.advance(seconds)
+  if not is_panel_due and @status is some(shown) {
+    if not shown.can_rewind or current.world.can_rewind(shown.minute) { return false }
+  }
+
+  publish(current)
+  true
 }
 
 fn publish(current: Session) {
