@@ -1194,3 +1194,58 @@ test "on a fresh page, Rewind goes back in the last frames of 20:50, and is dimm
   expect (figure(buried[0].cut_last(' ').1 else "") - 477_000).abs() < 5000
   expect rewind(tab, 1) == ["Day 25, 21:00"] and record_shown(tab) == buried
 }
+
+// ## Tapping the lens
+
+fn open_desktop_at(time: Str) -> BrowserTab {
+  tab = open_ocean(is_drawn: false)
+  play_until(tab, time)
+  tab.click("Pause")
+  tab.resize(1280, 800)
+  wait(frame)
+  tab
+}
+
+fn tap_picture(tab: BrowserTab, x: F64, y: F64) {
+  tab.point_at(css("canvas"), x, y)
+  tab.pointer_down()
+  tab.pointer_up()
+  wait(frame)
+}
+
+// The kind that's followed, what it holds and picks, and its track.
+fn animal_shown(tab: BrowserTab) -> (List<Text>, List<F64>) {
+  (tab.texts(css(".kinds [aria-pressed=true], .verdict b")), track_shown(tab))
+}
+
+test "at midnight a tap inside the lens's rim keeps its copepod, and one outside follows a krill" {
+  set_time_limit(8m)
+  tab = open_desktop_at("Day 26, 00:00")
+  copepod = animal_shown(tab)
+  expect copepod.0[0] == "Copepod" and (figure(copepod.0[2].cut(' ').0) - 52).abs() <= 2
+  expect copepod.1.size == 21
+  for x in [832.0, 750.0] {
+    tap_picture(tab, x, 532.0)
+    expect animal_shown(tab) == copepod
+  }
+
+  tap_picture(tab, 730.0, 532.0)
+  expect animal_shown(tab).0[0] == "Krill" and track_shown(tab).size == 1
+}
+
+test "at noon the lens has risen, and a tap follows an animal where it was, or once it has gone" {
+  set_time_limit(8m)
+  tab = open_desktop_at("Day 26, 12:00")
+  copepod = animal_shown(tab)
+  tap_picture(tab, 832.0, 276.0)
+  expect animal_shown(tab) == copepod
+
+  tap_picture(tab, 832.0, 532.0)
+  expect animal_shown(tab).0[0] == "Krill"
+
+  tab.click("Krill")
+  wait(frame)
+  expect tab.is_visible("Choose a kind, or tap the water.")
+  tap_picture(tab, 832.0, 276.0)
+  expect track_shown(tab).size == 1
+}
