@@ -1249,3 +1249,38 @@ test "at noon the lens has risen, and a tap follows an animal where it was, or o
   tap_picture(tab, 832.0, 276.0)
   expect track_shown(tab).size == 1
 }
+
+test "wherever the lens is drawn, a tap just inside its rim keeps the animal, and not one outside" {
+  set_time_limit(12m)
+  tab = open_ocean(is_drawn: false)
+  (wide, x) = each((500, 470.0), (240, 210.0))
+  tab.resize(wide, 500)
+
+  // It sinks through the dusk, so it's somewhere else at each of these times.
+  for time in ["17:40", "18:00", "18:20", "19:00"] {
+    play_until(tab, "Day 25, {time}")
+    tab.click("Pause")
+    (top, bottom) = find_rim(tab, x)
+    for (inside, outside) in [(top + 3.0, top - 2.0), (bottom - 2.0, bottom + 3.0)] {
+      before = animal_shown(tab)
+      tap_picture(tab, x, inside)
+      expect animal_shown(tab) == before
+      tap_picture(tab, x, outside)
+      expect animal_shown(tab) != before
+    }
+  }
+}
+
+// The first and last rows of a column that the lens makes redder, which are its brass rim.
+fn find_rim(tab: BrowserTab, x: F64) -> (F64, F64) {
+  [without, with_lens] = [css(".kinds [aria-pressed=true]"), "Copepod"].map(button => {
+    tab.click(button)
+    skip(tab, 0s)
+    tab.set_gpu_drawing(false)
+    List.filled_by(230, row => tab.color_at(css("canvas"), x, F64(90 + row)).r)
+  }) else panic("there are two pictures")
+
+  rows = List.filled_by(230, row => row).filter(row => with_lens[row] > without[row] + 30)
+  [top, .., bottom] = rows else panic("there's no lens")
+  (F64(90 + top), F64(90 + bottom))
+}

@@ -1,6 +1,8 @@
 // The world, and what the viewer is doing to it.
 import ./hand { Hand, Spot }
 import ./picture/layout { ground_y, surface_y }
+import ./picture/lens
+import ./picture/scene { Scene }
 import ./record { Night, night_at }
 import ./rules/census { Census }
 import ./rules/grazer { Kind }
@@ -28,11 +30,14 @@ pub type Request =
   | tag(Kind)
   | untag
 
+// `lens_sky` is the sky that the lens on the screen was drawn under, if there's one. A request can
+// change the world before the next frame shows it.
 pub type Session {
   pub readonly world: World,
   pub readonly followed: Tag?,
   hand: Hand = Hand(),
   pace: Pace = :normal,
+  lens_sky: Sky? = none,
 }
   claim @world.ocean.grazers.size == 100_000
 
@@ -44,6 +49,13 @@ pub fn Session.new(seed: u32) -> Session {
 pub fn Session.obey(edit self, request: Request) {
   // Apart from `rewind`, the viewer can only reach the ocean through the light.
   claim identical(@world.ocean, old @world.ocean)
+
+  // No part of a tap on the lens changes which animal is followed, or its track.
+  claim identical(@followed, old @followed) or match request {
+    :press(spot) => not (old self).is_on_lens(spot)
+    :tag(_) | :untag => true
+    else => false
+  }
 
   match request {
     :press(spot) => @press(spot)
@@ -66,6 +78,10 @@ fn Session.press(edit self, spot: Spot) {
   if not @hand.is_holding() and surface_y < spot.at.y < ground_y(spot.at.x / spot.width) {
     @followed = Tag.near(spot, @world)
   }
+}
+
+fn Session.is_on_lens(self, spot: Spot) -> Bool {
+  @lens_sky is some(above) and lens.covers(spot.at, Scene(above, 0, spot.width, 0))
 }
 
 // `shown` is the minute that the clock was drawn for.
@@ -95,6 +111,7 @@ pub fn Session.advance(edit self, seconds: F64) {
   @world.advance(seconds * @pace.speed)
   @hand.carry(edit @world.sky)
   if edit @followed is some(tagged) { tagged.record(@world.ocean) }
+  @lens_sky = @followed.map(_ => @world.sky)
 }
 
 // All that the page shows outside the canvas.

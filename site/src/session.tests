@@ -86,3 +86,36 @@ test "a second press before the next frame pauses again, though there's no earli
   current.advance(0.1)
   expect current.status().minute == opening.minute + 30
 }
+
+test "a tap goes by the lens that's on the screen, though a press has just moved it" {
+  var current = past_the_first_hour()
+  (copepod, on_lens) = (current.followed?.index, Spot { at: vec2(1.37, 0.665), width: 1.5 })
+  current.rewind(current.world.ocean.minute)
+  current.obey(:press(on_lens))
+  expect current.followed?.index == copepod
+
+  current.advance(0.1)  // At 18:00 it's drawn higher up.
+  current.obey(:press(on_lens))
+  expect current.followed?.index != copepod
+}
+
+test "the ship can be tapped and picked up where it's over the lens" {
+  var current = Session(1)
+  current.obey(:move_ship(0.87))
+  current.advance(0)
+  (copepod, on_both) = (copy current.followed, Spot { at: vec2(0.87, 0.244), width: 1 })
+  expect current.is_on_lens(on_both)
+
+  for request in [Request.press(on_both), :release] { current.obey(request) }
+  expect not current.world.sky.is_lamp_lit
+
+  for request in [
+    Request.press(on_both),
+    :move_to(Spot { ..on_both, at: vec2(0.3, 0.244) }),
+    :release,
+  ] {
+    current.obey(request)
+  }
+
+  expect (current.world.sky.ship_x - 0.3).abs() < 0.001 and current.followed == copepod
+}

@@ -18,6 +18,9 @@ const thinning = 28
 
 const brass = rgb(0.9, 0.78, 0.55)
 
+// How far the rim stands out past the glass.
+const rim = 0.0006
+
 // The glass is at `center`, and shows the water around `focus`.
 data Lens { center: Vec2, radius: F32, focus: Vec2 }
 
@@ -30,6 +33,9 @@ fn Lens.new(focus: Vec2, now: Scene) -> Lens {
   y = mix(0.665, 0.345, smoothstep(0, 0.4, now.daylight))
   Lens { center: vec2(now.width - radius - 0.02, y), radius, focus }
 }
+
+// Whether this point is on the glass or its rim. Their place doesn't depend on the focus.
+pub fn covers(at: Vec2, now: Scene) -> Bool { Lens(Vec2.zero(), now).outside(at) <= rim }
 
 pub fn draw(
   edit pass: RenderPass,
@@ -112,7 +118,7 @@ fn Lens.glass_at(self, at: Vec2, backdrop: Water, now: Scene) -> Rgba {
 
   past_ring = (at - @focus).length() - @radius / zoom
   thread = max(line(at, @focus, @center) - 0.0002, -past_ring)
-  rims = now.coverage(min(outside - 0.0006, past_ring.abs() - 0.001))
+  rims = now.coverage(min(outside - rim, past_ring.abs() - 0.001))
   (brass * 2).with_alpha(max(rims, now.coverage(thread) * 0.3))
 }
 
