@@ -1213,9 +1213,11 @@ fn tap_picture(tab: BrowserTab, x: F64, y: F64) {
   wait(frame)
 }
 
-// The kind that's followed, what it holds and picks, and its track.
-fn animal_shown(tab: BrowserTab) -> (List<Text>, List<F64>) {
-  (tab.texts(css(".kinds [aria-pressed=true], .verdict b")), track_shown(tab))
+// The kind that's followed, what it holds and picks, and its track. Depths are kept in tenths of a
+// meter, and any finer digits only show how far the page has scrolled.
+fn animal_shown(tab: BrowserTab) -> (List<Text>, List<Text>) {
+  track = track_shown(tab).map(meters => meters.to_fixed(1))
+  (tab.texts(css(".kinds [aria-pressed=true], .verdict b")), track)
 }
 
 test "at midnight a tap inside the lens's rim keeps its copepod, and one outside follows a krill" {
@@ -1267,14 +1269,20 @@ test "wherever the lens is drawn, a tap just inside its rim keeps the animal, an
       expect animal_shown(tab) == before
       tap_picture(tab, x, outside)
       expect animal_shown(tab) != before
+
+      // In empty water, the next tap could find this same animal.
+      for button in [css(".kinds [aria-pressed=true]"), "Copepod"] {
+        tab.click(button)
+        wait(frame)
+      }
     }
   }
 }
 
 // The first and last rows of a column that the lens makes redder, which are its brass rim.
 fn find_rim(tab: BrowserTab, x: F64) -> (F64, F64) {
-  [without, with_lens] = [css(".kinds [aria-pressed=true]"), "Copepod"].map(button => {
-    tab.click(button)
+  [without, with_lens] = List.filled_by(2, _ => {
+    tab.click("Copepod")
     skip(tab, 0s)
     tab.set_gpu_drawing(false)
     List.filled_by(230, row => tab.color_at(css("canvas"), x, F64(90 + row)).r)

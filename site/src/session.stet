@@ -75,9 +75,8 @@ pub fn Session.obey(edit self, request: Request) {
 
 fn Session.press(edit self, spot: Spot) {
   @hand.press(spot, @world.sky)
-  if not @hand.is_holding() and surface_y < spot.at.y < ground_y(spot.at.x / spot.width) {
-    @followed = Tag.near(spot, @world)
-  }
+  if @hand.is_holding() or @is_on_lens(spot) { return }
+  if surface_y < spot.at.y < ground_y(spot.at.x / spot.width) { @followed = Tag.near(spot, @world) }
 }
 
 fn Session.is_on_lens(self, spot: Spot) -> Bool {

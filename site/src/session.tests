@@ -33,7 +33,15 @@ test "at any time of day and in any window, a tap follows the animal that's draw
     current.advance(2.53)
     for width in [F32(0.6), 1.3, 2.4] {
       index = round * 4001
-      current.obey(:press(drawn_spot(current.world, index, width)))
+      spot = drawn_spot(current.world, index, width)
+
+      // One that's behind the lens can only be tapped once the lens has been put away.
+      if current.is_on_lens(spot) {
+        current.obey(:untag)
+        current.advance(0)
+      }
+
+      current.obey(:press(spot))
       expect current.followed?.index == index or current.hand.is_holding()
     }
   }
