@@ -1292,3 +1292,40 @@ fn find_rim(tab: BrowserTab, x: F64) -> (F64, F64) {
   [top, .., bottom] = rows else panic("there's no lens")
   (F64(90 + top), F64(90 + bottom))
 }
+
+// ## Why Rewind stops
+
+const reason = "Rewind stops at 21:00, when a band is buried."
+
+// Where each of the panel's controls is, measured from the clock so that scrolling doesn't count.
+fn control_places(tab: BrowserTab) -> List<(F64, F64)> {
+  top = tab.bounding_box(css(".clock")).y
+  tab.bounding_boxes(css("aside :is(button, input, select)")).map(box => (box.x, box.y - top))
+}
+
+test "a press back to 21:00 says why Rewind stops, by mouse, key or finger, until Play" {
+  set_time_limit(8m)
+  (way, wide) = each(("click", 1280), ("enter", 1280), ("tap", 390))
+  tab = open_ocean(is_drawn: false)
+  play_until(tab, "Day 25, 21:30")
+  tab.resize(wide, 800)
+  places = control_places(tab)
+  match way {
+    "click" => {
+      tab.click("Rewind")
+      tab.hover(css("h1"))
+    }
+    "enter" => tab.press_in("Rewind", "enter")
+    else => tab.tap("Rewind")
+  }
+
+  wait(frame)
+  expect clock(tab) == "Day 25, 21:00" and tab.is_visible(reason)
+  (time, why) = (tab.bounding_box(css(".clock")), tab.bounding_box(css("aside *", text: reason)))
+  expect why.x == time.x and 0.0 <= why.y - time.y - time.height < 16.0
+  expect why.y + why.height <= 800.0 and control_places(tab) == places
+
+  tab.click("Play")
+  wait(frame)
+  expect clock(tab) == "Day 25, 21:00" and not tab.is_visible(reason)
+}
