@@ -1329,3 +1329,59 @@ test "a press back to 21:00 says why Rewind stops, by mouse, key or finger, unti
   wait(frame)
   expect clock(tab) == "Day 25, 21:00" and not tab.is_visible(reason)
 }
+
+// A tooltip counts too, since the pointer may be resting on the button.
+fn expect_reason_only_when_due(tab: BrowserTab) {
+  is_due = is_paused(tab) and clock(tab).ends_with("21:00")
+  expect tab.is_visible(reason) == is_due
+  expect is_due or tab.attribute("Rewind", "data-tip") == "Rewind"
+}
+
+test "the reason shows just when it's paused at 21:00, whatever led there and on any day" {
+  set_time_limit(12m)
+  tab = open_ocean(is_drawn: false)
+  var times_shown = 0
+  for (button, until) in [
+    ("Play", "Day 25, 18:40"),
+    ("Rewind", "Day 25, 18:00"),
+    ("Play", "Day 25, 22:00"),
+    ("Rewind", "Day 25, 21:00"),
+    ("Fast forward", "Day 26, 09:00"),
+    ("Pause", "Day 26, 09:00"),
+    ("Fast forward", "Day 26, 20:00"),
+    ("Play", "Day 26, 20:50"),
+    ("Pause", "Day 26, 20:50"),
+    ("Play", "Day 26, 21:00"),
+    ("Pause", "Day 26, 21:00"),
+    ("Play", "Day 26, 21:10"),
+    ("Pause", "Day 26, 21:10"),
+  ] {
+    tab.click(button)
+    expect becomes_true(10s, () => {
+      expect_reason_only_when_due(tab)
+      clock(tab) == until
+    })
+
+    if button is "Pause" | "Rewind" {
+      wait(frame)
+      expect_reason_only_when_due(tab)
+      if tab.is_visible(reason) { times_shown += 1 }
+    }
+  }
+
+  expect times_shown == 2
+}
+
+test "no control moves when the reason goes, however many lines the caption takes" {
+  set_time_limit(8m)
+  tab = open_ocean(is_drawn: false)
+  play_until(tab, "Day 25, 21:10")
+  for wide in [200, 280, 360, 736, 737] {
+    tab.resize(wide, 500)
+    _ = rewind(tab, 1)
+    places = control_places(tab)
+    expect tab.is_visible(reason)
+    play_until(tab, "Day 25, 21:10")
+    expect control_places(tab) == places
+  }
+}
