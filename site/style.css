@@ -27,8 +27,14 @@ aside > section { margin-top: 0.8rem; padding-top: 0.8rem; border-top: 1px solid
 aside header { display: flex; align-items: center; justify-content: space-between; gap: 0.5rem; }
 h1 { font: 400 1.75rem/1.15 Georgia, serif; color: #fff3d6; }
 aside h2 { margin: 0; font-size: 0.95rem; }
-.rewind { margin-left: auto; }
-aside .caption { min-height: 2lh; color: #ffe2a6; }
+
+/* Scrolling to the button brings the lines under it into sight too. */
+.rewind { margin-left: auto; scroll-margin-bottom: 4rem; }
+
+/* Rewind's reason lies over the caption, which keeps its room so that nothing moves. */
+aside .caption { display: grid; min-height: 2lh; color: #ffe2a6; }
+.caption span { grid-area: 1 / 1; }
+.unseen { visibility: hidden; }
 
 .controls { display: grid; grid-template-columns: auto minmax(0, 1fr) 7.6rem; align-items: center; gap: 0.3rem 0.7rem; }
 .controls input[type="range"] { width: 100%; }

@@ -1321,7 +1321,7 @@ test "a press back to 21:00 says why Rewind stops, by mouse, key or finger, unti
 
   wait(frame)
   expect clock(tab) == "Day 25, 21:00" and tab.is_visible(reason)
-  (time, why) = (tab.bounding_box(css(".clock")), tab.bounding_box(css("aside *", text: reason)))
+  (time, why) = (tab.bounding_box(css(".clock")), tab.bounding_box(css(".caption", text: reason)))
   expect why.x == time.x and 0.0 <= why.y - time.y - time.height < 16.0
   expect why.y + why.height <= 800.0 and control_places(tab) == places
 

@@ -6,6 +6,8 @@ import ../stage { ask, ask_to_rewind }
 import ./words
 
 pub view Timepiece(minute: Size, pace: Pace, can_rewind: Bool, above: Sky) {
+  live is_at_limit = pace == :paused and words.clock_shows_nightfall(minute)
+
   <section aria-label="Time">
     <header>
       <h2 class="clock">{words.clock(minute)}</h2>
@@ -14,7 +16,7 @@ pub view Timepiece(minute: Size, pace: Pace, can_rewind: Bool, above: Sky) {
       <button
         class="icon small rewind"
         aria-label="Rewind"
-        data-tip={words.rewind_tip(minute)}
+        data-tip={if @is_at_limit { words.rewind_limit } else { "Rewind" }}
         aria-disabled={not can_rewind}
         on.click={if can_rewind { ask_to_rewind(minute) }}
       >
@@ -38,7 +40,10 @@ pub view Timepiece(minute: Size, pace: Pace, can_rewind: Bool, above: Sky) {
         }
       </div>
     </header>
-    <p class="caption">{words.caption(above)}</p>
+    <p class="caption">
+      <span class.unseen={@is_at_limit}>{words.caption(above)}</span>
+      <span aria-live="polite">if @is_at_limit { "{words.rewind_limit}." }</span>
+    </p>
   </section>
 }
 

@@ -8,14 +8,10 @@ pub fn clock(minute: Size) -> Text {
   "Day {minute / day + 1}, {(minute % day / hour).zero_pad(2)}:{minute % hour / 10}0"
 }
 
-// At nightfall the button is dimmed though earlier hours were played, so it says why.
-pub fn rewind_tip(minute: Size) -> Text {
-  if minute % day / 10 == nightfall / 10 {
-    "Rewind stops at 21:00, when a band is buried"
-  } else {
-    "Rewind"
-  }
-}
+// At nightfall the button is dimmed though earlier hours were played, so the panel says why.
+pub const rewind_limit = "Rewind stops at 21:00, when a band is buried"
+
+pub fn clock_shows_nightfall(minute: Size) -> Bool { minute % day / 10 == nightfall / 10 }
 
 const phase_names: [Str; 8] = [
   "New moon",
