@@ -2,17 +2,18 @@
 
 A slice of ocean, 600 meters deep, holds 100,000 copepods, sea butterflies and krill. Each weighs its hunger against the chance of being seen, settles on the brightest light that it will put up with (its *limit*), and swims to match. So they rise at dusk, turn gold as they eat the algae, and dive at dawn. Their pellets sink into a seabed that keeps a band for every night: thick and dark after a dark one, thin and pale after a bright one, [unless cloudy days have thinned the algae](#when-a-bright-night-leaves-a-thinner-band). A day lasts a minute, and a month eight.
 
-    stet run      # serves it at http://127.0.0.1:8080, for a browser that has WebGPU
-    stet prove    # proves the rules below
-    stet test     # takes some minutes, since it draws in software and plays whole months
+    stet run               # serves it at http://127.0.0.1:8080, for a browser that has WebGPU
+    stet prove             # proves the rules below
+    stet test              # takes some minutes, since it draws in software and plays whole months
+    stet test --scripts    # also reads the seabed's record in Chromium, with real scroll bars
 
 ## What to try
 
 - **Drag the ship** at night, and its lamp dents the living layer. Tap it to switch the lamp.
 - **Drag a cloud,** and the layer lifts into its shadow.
 - **Drag the moon** along its orbit, or under the horizon. The nearer it is to the sun, the thinner it gets.
-- **Tap the water** to follow one animal through a lens, and compare its choice with a starving twin's and a full one's.
-- **Point at a band** to see which night left it, or press *Read the seabed* for them all.
+- **Tap the water** to follow one animal through a lens, and compare its choice with a starving twin's and a full one's. A tap on the lens, wherever it's drawn, keeps that animal and its track, and the ship can still be tapped or dragged beside it.
+- **Point at a band** to see which night left it, or press *Read the seabed* for them all. That record never scrolls sideways in a window at least 360 pixels wide. In a short one its text scrolls away with the rows, so keys can bring them into sight three or more at a time, down to 455 by 217.
 - **Press [*Rewind*](#going-back-an-hour)** after the dawn dive, and play it again under a cloud.
 - **Run [a fair test](#a-fair-test)** of a new moon against a full one.
 
@@ -20,10 +21,11 @@ The panel's sliders move the moon, each cloud and the ship from the keyboard, an
 
 ## Going back an hour
 
-**An open question for the owner: should *Rewind* go back past 21:00?** For now it doesn't. A band is buried at 21:00, and going back past that would take it out of the seabed, to be buried again with another thickness. SPEC.md says that buried bands keep their order and thickness, and the ticket makes no exception to that. So the dusk can be played again until 21:00 strikes, and not afterward.
+***Rewind* doesn't go back past 21:00.** A band is buried at 21:00, and going back past that would take it out of the seabed, to be buried again with another thickness. SPEC.md says that buried bands keep their order and thickness. So the dusk can be played again until 21:00 strikes, and not afterward.
 
-- **A press** pauses the ocean, and takes it back to the last whole hour before the time that the clock shows. So 06:40 goes back to 06:00, and 06:00 to 05:00, for all ten minutes that the clock shows it. The ocean and its sky are as they were when that hour struck, and whatever was being dragged is let go. The only way forward again is to play.
-- **The page remembers** the latest six whole hours that it has played, at either speed, apart from those before the latest nightfall. It forgets those that a press has undone, and keeps the one that it went back to. With no hour to go back to, the button is dimmed and does nothing.
+- **A press** of the lit button always pauses the ocean, at either speed and any frame rate, and takes it back to the last whole hour before the time that the clock shows. So 06:40 goes back to 06:00, and 06:00 to 05:00, for all ten minutes that the clock shows it. The ocean and its sky are as they were when that hour struck, and whatever was being dragged is let go. The only way forward again is to play.
+- **The page remembers** the latest six whole hours that it has played, at either speed, apart from those before the latest nightfall. It forgets those that a press has undone, and keeps the one that it went back to. With no hour to go back to, the button is dimmed and does nothing. It dims in the very frame in which 21:00 strikes.
+- **While it's paused and the clock shows 21:00,** the caption under the clock gives way to "Rewind stops at 21:00, when a band is buried." That shows at no other time, and moves no control.
 - **The same animal stays followed,** and its track loses the part that was undone.
 - **A fair test** that's running or finished isn't touched, and a new one starts from the ocean as it then stands.
 
@@ -54,6 +56,7 @@ These hold for any light and any run of luck. They're about the simulation, and 
 - **Animals only feed in the top 120 m,** apart from one meal before you arrive, and algae only get fewer where there's an animal. Each bite comes out of the algae, and each pellet out of the animal's gut. That nothing else fills or empties a gut, apart from breathing, isn't proved.
 - **A pellet starts at an animal,** at least 200 m down, and sinks straight to the seabed with all of its carbon.
 - **No press, drag or control changes the ocean itself,** apart from *Rewind*.
+- **A tap on the lens never changes which animal is followed,** or its track. That the page's idea of where the lens is matches the picture, and that a tap outside it follows an animal, are only tested.
 
 **The seabed**
 
@@ -64,7 +67,8 @@ These hold for any light and any run of luck. They're about the simulation, and 
 **Going back**
 
 - ***Rewind* only brings back an ocean that really stood at that hour,** with every animal, pellet and band, all the algae, and even its luck. It brings back the sky that was remembered with it. That this is the sky of that hour, and that a press picks the right hour from the clock, are only tested.
-- **Going back pauses the ocean,** keeps the same animal followed, and forgets just the later hours. A press for an hour that isn't remembered changes nothing. At 20:50 that can happen with the button still lit, which is a bug that's in REVIEWS.md.
+- **Going back pauses the ocean,** keeps the same animal followed, and forgets just the later hours. A press for an hour that isn't remembered only pauses, as a second one within a frame may.
+- **Time never passes and leaves *Rewind* lit for an hour that's gone.** That the button is redrawn before the next press, and that the press is carried out before time moves again, are only tested.
 - **The page remembers the latest hours,** six at most. Playing only makes it forget one when six later ones have struck, or at 21:00, when it forgets all the earlier ones.
 - **Remembering has no effect on the ocean,** which follows the usual rules under the sky's light.
 
@@ -83,7 +87,8 @@ These hold for any light and any run of luck. They're about the simulation, and 
 - The light that the sun, moon, clouds and lamp give, and dragging them.
 - That a fair test leaves the ocean on the screen, its sky and its record alone. It's only given copies, which the compiler keeps apart, and a test compares the page before and after.
 - A fair test's figures for the ticket's cases, its progress, *Cancel*, its numbering, its chart and bands, and using it from the keyboard at 390 pixels wide. Its speed was only measured by hand: on four cores with drawing turned off, four nights took 12 to 15 seconds, against 60 on fast forward. So was its notice that the browser couldn't start it.
-- *Rewind*'s figures for the ticket's cases, the picture and the track after a press, when it's dimmed, that it leaves a fair test alone, and using it from the keyboard at 390 pixels wide. Its speed was only measured by hand, in Chromium with drawing turned off. Remembering an hour takes about 3 ms, the six hold 10 to 20 MB, and the frame rate is what it was at both speeds. A press takes 15 to 60 ms.
+- *Rewind*'s figures for the ticket's cases, the picture and the track after a press, when it's dimmed, its sentence at 21:00, that it leaves a fair test alone, and using it from the keyboard at 390 pixels wide. Its speed was only measured by hand, in Chromium with drawing turned off. Remembering an hour takes about 3 ms, the six hold 10 to 20 MB, and the frame rate is what it was at both speeds. A press takes 15 to 60 ms.
+- That every row and word of the seabed's record can be read in full, by keys alone. A script does that in Chromium, in 14 windows from 360 by 217 to 2560 by 1300, with and without scroll bars that take up room. A record of 2,500 nights was only tried by hand.
 - What the picture and the panel show. The tests look at sample pixels for each kind of thing, on a software GPU, and one plays on to 53 bands to find the top ones in their places. It hasn't been run on a real GPU.
 
 ### Checked as it runs
@@ -111,6 +116,6 @@ It doesn't hold from place to place within one band, which is often thinnest nea
 
 ## The code
 
-It's all in site/src. **rules/** is the simulation, so start at ocean.stet and choice.stet. It runs on the CPU, in whole numbers apart from the sky. **picture/** draws it, starting from painter.stet, and **panel/** has the words and controls. world.stet plays it and remembers its hours, session.stet joins that to the viewer, and stage.stet runs the frames. **fair_test/** has the fair test's rules, starting from trial.stet, and lab.stet runs each side in a worker.
+It's all in site/src, apart from the record's test script, which is in site/test. **rules/** is the simulation, so start at ocean.stet and choice.stet. It runs on the CPU, in whole numbers apart from the sky. **picture/** draws it, starting from painter.stet, and **panel/** has the words and controls. world.stet plays it and remembers its hours, session.stet joins that to the viewer, and stage.stet runs the frames. **fair_test/** has the fair test's rules, starting from trial.stet, and lab.stet runs each side in a worker.
 
 The page uses Stet's look, icons, tooltips, dialog, tabs and data_table. The fair test is in the panel and not in a dialog, which would block the controls, and its chart is drawn by hand, since there's no part for one. It leaves out shortcuts, since each of its few controls already takes the keyboard, and zoomable, since a drag here moves things in the sky, and the lens draws the animals afresh instead of enlarging the picture.

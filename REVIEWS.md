@@ -1,5 +1,7 @@
 # Reviews
 
+The three bugs below have since been fixed, and the three questions settled. README.md says what holds today.
+
 ## 2027-01-08, a second look (ce491e1)
 
 This looked where the review below didn't, and found two small bugs, both in how *Read the seabed* is laid out. No figure was found to be wrong. It was the built page in Chromium, on a software GPU and mostly undrawn, with frames stepped by a script or running freely. Nothing was tried on a real GPU or a real phone. The code hasn't changed, so the bug and the questions below are still open.
