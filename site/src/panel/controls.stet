@@ -42,7 +42,9 @@ pub view Timepiece(minute: Size, pace: Pace, can_rewind: Bool, above: Sky) {
     </header>
     <p class="caption">
       <span class.unseen={@is_at_limit}>{words.caption(above)}</span>
-      <span aria-live="polite">if @is_at_limit { "{words.rewind_limit}." }</span>
+      <span aria-live="polite">
+        if @is_at_limit { "{words.rewind_limit}." }
+      </span>
     </p>
   </section>
 }
