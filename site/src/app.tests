@@ -1,6 +1,12 @@
 import test_tabs { BoundingBox, BrowserTab, TestColor, becomes_true, css, open_blank_tab, wait }
 import ./hand { Handle }
 import ./opening
+import ./page_tests/helpers {
+  brightness, carbon_in_row, carbon_shown, clock, color_near, colors_down, drag, figure,
+  followed_kind, frame, has_animals, height, hover_picture, is_within, middle_y, open_at_frame_rate,
+  open_ocean, open_paused, play_until, record_rows, record_shown, rewind, skip, sky_shown,
+  tap_picture, track_shown, width, y_at,
+}
 import ./picture/hunters { Fish }
 import ./picture/layout { ground_y, y_of_altitude, y_of_depth }
 import ./picture/scene { Scene }
@@ -13,48 +19,12 @@ import ./world { World }
 
 with test_tabs
 
-const frame = 100ms
-const width = 500.0
-const height = 400.0
-
-// Drawing in software is slow, so a test that doesn't look at the first screen leaves it undrawn.
-fn open_ocean(is_drawn: Bool = true) -> BrowserTab {
-  tab = open_blank_tab()
-  tab.add_gpu()
-  tab.resize(500, 500)  // The canvas takes four fifths of a narrow window's height.
-  tab.set_frame_rate(10)
-  tab.visit("/")
-  tab.set_gpu_drawing(false)
-  wait(200ms)
-  tab.set_gpu_drawing(is_drawn)
-  wait(frame)
-  tab
-}
-
-// The average color along a short level line. `x` and `y` run from 0.0 to 1.0.
-fn color_near(tab: BrowserTab, x: F64, y: F64) -> TestColor {
-  colors = List.filled_by(8, k => tab.color_at(css("canvas"), x * width + F64(k - 4), y * height))
-  TestColor {
-    r: colors.sum(color => color.r) / 8,
-    g: colors.sum(color => color.g) / 8,
-    b: colors.sum(color => color.b) / 8,
-  }
-}
-
-fn y_at(meters: Int) -> F64 { F64(y_of_depth(F32(meters * 10))) }
-
 test "the copepods glow in a layer, with darker water above and below" {
   set_time_limit(8m)
   tab = open_ocean()
   layer = color_near(tab, 0.05, y_at(280))
   expect layer.g > color_near(tab, 0.05, y_at(190)).g + 40
   expect layer.g > color_near(tab, 0.05, y_at(500)).g + 40
-}
-
-// The colors down an upright line.
-fn colors_down(tab: BrowserTab, x: F64, from_y: F64, to_y: F64) -> List<TestColor> {
-  rows = ((to_y - from_y) * height).to_int_clamped(0, 1000)
-  List.filled_by(rows, row => tab.color_at(css("canvas"), x * width, from_y * height + F64(row)))
 }
 
 // Stray krill are reddish too, but have less green.
@@ -76,18 +46,19 @@ test "amber pellets fall from the animals toward the floor" {
   expect has_pellets_near_floor(tab)
 }
 
+fn first_pale_row(mud: [TestColor]) -> Int {
+  mud.find_where(color => color.g > 120) else panic("there's no pale band")
+}
+
 test "the seabed has pale bands between its dark ones" {
   set_time_limit(8m)
   mud = colors_down(open_ocean(), 0.5, 0.82, 0.97)
-  pale = mud.find_where(color => color.g > 120) else panic("there's no pale band")
+  pale = first_pale_row(mud)
   expect mud[..pale].count(color => color.g < 70) > 8
   expect mud[pale..].count(color => color.g < 70) > 8
 }
 
-fn pale_band_row(tab: BrowserTab) -> Int {
-  colors_down(tab, 0.2, 0.86, 0.93).find_where(color => color.g > 120)
-    else panic("there's no pale band")
-}
+fn pale_band_row(tab: BrowserTab) -> Int { first_pale_row(colors_down(tab, 0.2, 0.86, 0.93)) }
 
 test "a band stays where it is at nightfall, and is pressed down by the next day's pellets" {
   set_time_limit(8m)
@@ -99,16 +70,6 @@ test "a band stays where it is at nightfall, and is pressed down by the next day
 
   skip(tab, 10s)
   expect pale_band_row(tab) >= at_dusk + 2
-}
-
-fn brightness(color: TestColor) -> Int { color.r + color.g + color.b }
-
-// Lets time pass unseen, which is much quicker.
-fn skip(tab: BrowserTab, time: Duration) {
-  tab.set_gpu_drawing(false)
-  wait(time + frame)
-  tab.set_gpu_drawing(true)
-  wait(frame)
 }
 
 test "the first screen has a low sun on the right, and green algae under the surface" {
@@ -136,17 +97,6 @@ test "at night the moon, the clouds, the ship and its lamp show against the dark
   hull = color_near(tab, 0.652, 0.203)
   expect hull.r > hull.b + 30
   expect color_near(tab, 0.675, y_at(30)).r > color_near(tab, 0.9, y_at(10)).r + 80
-}
-
-fn drag(tab: BrowserTab, from: (F64, F64), to: (F64, F64)) {
-  tab.point_at(css("canvas"), from.0 * width, from.1 * height)
-  tab.pointer_down()
-  tab.point_at(css("canvas"), to.0 * width, to.1 * height)
-  tab.pointer_up()
-}
-
-fn has_animals(tab: BrowserTab, x: F64, meters: Int) -> Bool {
-  brightness(color_near(tab, x, y_at(meters))) > 300
 }
 
 test "dragging the lamp dents the layer, and dragging a cloud lifts it" {
@@ -190,7 +140,7 @@ test "Pause works while the GPU is away" {
   tab.lose_gpu(missing_for: 1s)
   tab.click("Pause")
   wait(4s)
-  expect tab.texts(css(".clock")) == ["Day 25, 17:30"]
+  expect clock(tab) == "Day 25, 17:30"
 }
 
 test "nothing that the viewer does is lost, wherever in it the GPU goes" {
@@ -216,7 +166,7 @@ test "nothing that the viewer does is lost, wherever in it the GPU goes" {
   wait(3s)
   expect ["Ship", "Moon", "Clouds", "Cloud's place"].map(slider => tab.value(slider))
     == ["30", "75", "5", "60"]
-  expect not tab.is_checked("Lamp") and tab.texts(css(".kinds [aria-pressed=true]")) == ["Krill"]
+  expect not tab.is_checked("Lamp") and tab.texts(followed_kind()) == ["Krill"]
 }
 
 test "a second finger doesn't disturb the first one's drag" {
@@ -229,14 +179,6 @@ test "a second finger doesn't disturb the first one's drag" {
   tab.finger_up()
   wait(frame)
   expect tab.value("Ship") == "30"
-}
-
-fn figure(text: Str) -> Int {
-  text.replace(",", "").to_int() else panic("{text} isn't a number")
-}
-
-fn carbon_shown(tab: BrowserTab) -> List<Int> {
-  tab.texts(css(".ledger .units")).map(text => figure(text))
 }
 
 test "the ledger's five pools add up to its total, while the animals eat the algae" {
@@ -257,9 +199,7 @@ test "the ledger's five pools add up to its total, while the animals eat the alg
 
 test "each row of the ledger shows its own pool" {
   set_time_limit(8m)
-  tab = open_ocean(is_drawn: false)
-  tab.click("Pause")
-  wait(frame)
+  tab = open_paused()
   shown = carbon_shown(tab)
 
   // The clock only shows tens of minutes, so a copy of the world is run until its air matches.
@@ -281,12 +221,12 @@ test "the clock can be paused, and run fast" {
   tab = open_ocean(is_drawn: false)
   tab.click("Pause")
   wait(2s)
-  expect tab.texts(css(".clock")) == ["Day 25, 17:30"]
+  expect clock(tab) == "Day 25, 17:30"
   expect tab.has_text(css(".caption"), "the ascent begins")
 
   tab.click("Fast forward")
   wait(2s)
-  expect tab.texts(css(".clock")) == ["Day 25, 20:40"]
+  expect clock(tab) == "Day 25, 20:40"
   expect tab.has_text(css(".caption"), "Moonlight holds them back")
 }
 
@@ -394,13 +334,11 @@ test "a browser with no GPU is told why there's no ocean" {
 test "a tap in the water follows the nearest animal, and its button lets it go" {
   set_time_limit(8m)
   tab = open_ocean(is_drawn: false)
-  chosen = css(".kinds [aria-pressed=true]")
-  expect tab.texts(chosen) == ["Copepod"]
+  expect tab.texts(followed_kind()) == ["Copepod"]
 
   // Krill are the easiest to see, so they stay deepest, and the deepest of them are well fed.
-  drag(tab, (0.1, 0.78), (0.1, 0.78))
-  wait(frame)
-  expect tab.texts(chosen) == ["Krill"]
+  tap_picture(tab, 0.1 * width, 0.78 * height)
+  expect tab.texts(followed_kind()) == ["Krill"]
   [gut, goal, if_starving, if_full] = tab.texts(css(".verdict b"))
       .map(text => figure(text.cut(' ').0))
     else panic("a figure is missing")
@@ -409,14 +347,13 @@ test "a tap in the water follows the nearest animal, and its button lets it go" 
 
   tab.click("Krill")
   wait(frame)
-  expect tab.texts(chosen) == [] and tab.is_visible("Choose a kind, or tap the water.")
+  expect tab.texts(followed_kind()) == [] and tab.is_visible("Choose a kind, or tap the water.")
 }
 
 test "the lens shows the followed animal with its golden meal, and goes when it's let go" {
   set_time_limit(8m)
   tab = open_ocean()
-  drag(tab, (0.1, 0.78), (0.1, 0.78))
-  wait(frame)
+  tap_picture(tab, 0.1 * width, 0.78 * height)
   krill = colors_down(tab, 0.885, 0.325, 0.365)
   expect krill.any(color => color.r > 200 and color.g > 170 and color.b < 150)
   expect krill.any(color => color.r > color.g + 70 and color.b > color.g)
@@ -440,22 +377,19 @@ test "pointing at a band names its night, and the record lists the same carbon f
   mud = colors_down(tab, 0.5, 0.86, 0.92)
 
   // Nights 17 and 18 were both moonlit, and the later one is on top.
-  pale = mud.find_where(color => color.g > 120) else panic("there's no pale band")
+  pale = first_pale_row(mud)
   tab.set_gpu_drawing(false)
-  tab.point_at(css("canvas"), 0.5 * width, 0.86 * height + F64(pale) + 0.5)
-  wait(frame)
+  hover_picture(tab, 0.5 * width, 0.86 * height + F64(pale) + 0.5)
   expect tab.texts(css(".band-label b")) == ["Night 18: bright here"]
   carbon = figure(tab.texts(css(".band-label"))[0].words().list()[4])
 
-  tab.click("Read the seabed")
-  expect tab.texts(css("tbody tr")).has("18* Bright {carbon.with_commas()}")
+  expect record_shown(tab).has("18* Bright {carbon.with_commas()}")
 }
 
 test "pointing at a band from before the viewer came says that it's estimated" {
   set_time_limit(8m)
   tab = open_ocean(is_drawn: false)
-  tab.point_at(css("canvas"), 0.5 * width, 0.9 * height)
-  wait(frame)
+  hover_picture(tab, 0.5 * width, 0.9 * height)
   expect tab.has_text(css(".band-label"), "estimated")
 }
 
@@ -465,20 +399,17 @@ test "down through the mud, each label agrees with the table, even on whether it
   tab.click("Fast forward")
   wait(18s)
   tab.click("Pause")
-  tab.click("Read the seabed")
-  rows = tab.texts(css("tbody tr:has(.sample)"))
-  tab.click("Close")
+  rows = record_shown(tab)
 
   var seen = Set<Text>()
   for step in 0..15 {
-    tab.point_at(css("canvas"), 0.35 * width, F64(ground_y(0.35)) * height + F64(2 + step * 5))
-    wait(frame)
+    hover_picture(tab, 0.35 * width, F64(ground_y(0.35)) * height + F64(2 + step * 5))
     label = tab.texts(css(".band-label"))[0]
     number =
       label.words().list()[1].replace(":", if label.contains("estimated") { "*" } else { "" })
     row = rows.first_where(row => row.starts_with("{number} "))
       else panic("no row matches the label")
-    expect label.contains(" {row.cut_last(' ').1 else ""} units")
+    expect label.contains(" {carbon_in_row(row).with_commas()} units")
     seen.add(number)
   }
 
@@ -489,9 +420,9 @@ test "nightfall adds a row to the top of the record, and leaves the others as th
   set_time_limit(8m)
   tab = open_ocean(is_drawn: false)
   tab.click("Read the seabed")
-  before = tab.texts(css("tbody tr:has(.sample)"))
+  before = record_rows(tab)
   wait(9s)
-  after = tab.texts(css("tbody tr:has(.sample)"))
+  after = record_rows(tab)
   expect before[0].starts_with("23*") and after[0].starts_with("24*")
   expect after[1..5] == before[..4]
 }
@@ -528,13 +459,11 @@ test "with more bands than the picture keeps, each is drawn as deep as the carbo
   }
 
   tab.click("Pause")
-  tab.click("Read the seabed")
-  rows = tab.texts(css("tbody tr:has(.sample)"))
-  tab.click("Close")
+  rows = record_shown(tab)
   skip(tab, 1s)
 
   // It's just nightfall, so nothing lies on the newest band.
-  expect tab.texts(css(".clock")) == ["Day 54, 21:00"]
+  expect clock(tab) == "Day 54, 21:00"
   expect rows.size == 53
 
   var carbon_above = 0, pale = List<Int>()
@@ -551,14 +480,13 @@ test "with more bands than the picture keeps, each is drawn as deep as the carbo
 
   // The table only gives a band's average thickness, so a twin says how thick it is in each place.
   bands = twin_of_53_nights()
-  expect rows.map(row => figure(row.cut_last(' ').1 else "")) == bands.map(band => band.carbon())
+  expect rows.map(row => carbon_in_row(row)) == bands.map(band => band.carbon())
   tab.set_gpu_drawing(false)
   for x in [F32(0.17), 0.5, 0.83] {
     var top = ground_y(x)
     for age, band in bands[..13] {
       thickness = strata.height_of(band.thickness, (x * 256).to_int_clamped(0, 255))
-      tab.point_at(css("canvas"), F64(x) * width, F64(top + thickness / 2) * height)
-      wait(frame)
+      hover_picture(tab, F64(x) * width, F64(top + thickness / 2) * height)
       expect tab.texts(css(".band-label b"))[0].starts_with("Night {53 - age}:")
       top += thickness
     }
@@ -592,8 +520,7 @@ test "a ring marks the followed animal in the water" {
   tab = open_ocean()
   expect not colors_down(tab, 0.1, y_at(235), y_at(295)).any(color => color.r > 200)
 
-  drag(tab, (0.1, y_at(270)), (0.1, y_at(270)))
-  wait(frame)
+  tap_picture(tab, 0.1 * width, y_at(270) * height)
   expect colors_down(tab, 0.1, y_at(235), y_at(295)).any(color => color.r > 200)
 }
 
@@ -607,13 +534,6 @@ test "the followed animal's track climbs through the dusk" {
 }
 
 // ## The fair test
-
-fn open_paused() -> BrowserTab {
-  tab = open_ocean(is_drawn: false)
-  tab.click("Pause")
-  wait(frame)
-  tab
-}
 
 fn choose(tab: BrowserTab, side: Str, moon: Str, clouds: Int, is_lamp_lit: Bool) {
   tab.type("{side}'s moon", moon)
@@ -632,9 +552,7 @@ fn run_test(tab: BrowserTab, number: Int) {
 
 // All that the panel and the seabed's record say about the ocean on the screen.
 fn ocean_shown(tab: BrowserTab) -> List<Text> {
-  tab.click("Read the seabed")
-  rows = tab.texts(css("tbody tr:has(.sample)"))
-  tab.click("Close")
+  rows = record_shown(tab)
   tab.click("Pause")  // This has the panel made afresh.
   wait(frame)
   rows + tab.texts(css(".clock, .controls > span, .ledger .units, .verdict")) + sky_shown(tab)
@@ -692,9 +610,9 @@ fn expect_rows(tab: BrowserTab, wanted: [(Str, Int, Int, Int)]) {
     expect rows[index].starts_with("{start} ")
     [shown_algae, shown_meters, "m", shown_carbon] =
       rows[index][start.size..].words().list() else panic("a row should end with three figures")
-    expect (figure(shown_algae) - algae).abs() * 50 <= algae
+    expect is_within(2, figure(shown_algae), algae)
     expect (figure(shown_meters) - meters).abs() <= 2
-    expect (figure(shown_carbon) - carbon).abs() * 50 <= carbon
+    expect is_within(2, figure(shown_carbon), carbon)
   }
 }
 
@@ -780,7 +698,7 @@ test "two sides with the same sky agree to the last unit, whatever the viewer do
 
   // The controls have all answered, and the test is still running.
   expect tab.texts(css(".controls > span")) == ["First quarter", "0 clouds"]
-  expect tab.value("Ship") == "30" and tab.texts(css(".clock")) == ["Day 25, 18:00"]
+  expect tab.value("Ship") == "30" and clock(tab) == "Day 25, 18:00"
   expect tab.is_visible("Running…")
 
   wait_for_test(tab, 1)
@@ -788,7 +706,7 @@ test "two sides with the same sky agree to the last unit, whatever the viewer do
   expect tab.texts(css(".results h3")) == ["A and B buried about the same amount of carbon."]
   for night, carbon in [362_000, 194_000, 156_000, 147_000] {
     expect rows[night].replace("A ", "B ") == rows[4 + night]
-    expect (figure(rows[night].cut_last(' ').1 else "") - carbon).abs() * 50 <= carbon
+    expect is_within(2, carbon_in_row(rows[night]), carbon)
   }
 
   tab.close()
@@ -801,19 +719,17 @@ test "a test starts from the ocean as it stands, and leaves out a night that's u
   set_time_limit(8m)
   tab = open_ocean(is_drawn: false)
   tab.type("Nights to run", "1 night")
-  for number, (clock, night) in [("Day 25, 20:00", 25), ("Day 25, 23:00", 26)] {
+  for number, (time, night) in [("Day 25, 20:00", 25), ("Day 25, 23:00", 26)] {
     tab.click("Fast forward")
-    expect becomes_true(3s, () => tab.is_visible(clock))
+    expect becomes_true(3s, () => tab.is_visible(time))
     tab.click("Pause")
     run_test(tab, number + 1)
-    expect tab.is_visible(clock)
+    expect tab.is_visible(time)
     expect rows_shown(tab).map(row => row[..4]) == ["A {night}", "B {night}"]
   }
 }
 
 fn middle_x(box: BoundingBox) -> F64 { box.x + box.width / 2.0 }
-
-fn middle_y(box: BoundingBox) -> F64 { box.y + box.height / 2.0 }
 
 // A line of the chart, as a viewer would read it off the scales. Each point is how many hours it
 // is after the first midnight, and how many meters down.
@@ -924,28 +840,7 @@ test "a fair test works from the keyboard alone, and fits a phone" {
 
 // ## Going back an hour
 
-fn clock(tab: BrowserTab) -> Text { tab.texts(css(".clock"))[0] }
-
 fn is_paused(tab: BrowserTab) -> Bool { tab.attribute("Pause", "aria-pressed") == "true" }
-
-fn play_until(tab: BrowserTab, time: Str, button: Str = "Play") {
-  tab.click(button)
-  for _ in 0..600 {
-    wait(frame)
-    if clock(tab) == time { return }
-  }
-
-  panic("the clock never showed {time}")
-}
-
-// Returns what the clock shows after each press.
-fn rewind(tab: BrowserTab, presses: Int) -> List<Text> {
-  List.filled_by(presses, _ => {
-    tab.click("Rewind")
-    wait(frame)
-    clock(tab)
-  })
-}
 
 fn expect_no_hour_left(tab: BrowserTab) {
   before = (clock(tab), carbon_shown(tab))
@@ -958,8 +853,8 @@ fn expect_no_hour_left(tab: BrowserTab) {
 // The ticket gives the pools to within 3%.
 fn expect_pools(tab: BrowserTab, algae: Int, animals: Int) {
   pools = carbon_shown(tab)
-  expect (pools[1] - algae).abs() * 100 <= algae * 3
-  expect (pools[2] - animals).abs() * 100 <= animals * 3
+  expect is_within(3, pools[1], algae)
+  expect is_within(3, pools[2], animals)
 }
 
 // The ocean that stood at 05:00 on day 26, on a page that was left to play. That minute falls
@@ -1023,11 +918,6 @@ test "Rewind has the latest six hours on fast forward too" {
   expect_no_hour_left(tab)
 }
 
-fn sky_shown(tab: BrowserTab) -> List<Text> {
-  ["Moon", "Clouds", "Cloud's place", "Ship"].map(slider => tab.value(slider))
-    + ["{tab.is_checked("Lamp")}"]
-}
-
 test "after Rewind the night goes on under a new sky, and going back again restores the old one" {
   set_time_limit(8m)
   tab = open_ocean(is_drawn: false)
@@ -1054,13 +944,6 @@ test "after Rewind the night goes on under a new sky, and going back again resto
   expect_pools(tab, 1_023_000, 409_000)
 }
 
-// How far down each of the track's dots is, in meters.
-fn track_shown(tab: BrowserTab) -> List<F64> {
-  chart = tab.bounding_box(css(".track"))
-  tab.bounding_boxes(css(".track circle:not(.meal)"))
-    .map(dot => (middle_y(dot) - chart.y) / chart.height * 600.0)
-}
-
 test "after Rewind the same krill is followed, and its track ends before the dive" {
   set_time_limit(8m)
   tab = open_ocean(is_drawn: false)
@@ -1073,7 +956,7 @@ test "after Rewind the same krill is followed, and its track ends before the div
   _ = rewind(tab, 3)
   sea = ocean_at_five()
   krill = sea.grazers[tag.Tag.any(:krill, sea)?.index else panic("there should be a krill")]
-  expect tab.texts(css(".kinds [aria-pressed=true]")) == ["Krill"]
+  expect tab.texts(followed_kind()) == ["Krill"]
   expect tab.texts(css(".verdict b"))[0] == "{krill.gut} of 16"
 
   // Its dots are from 03:30, and then every twenty minutes from 03:40 until 05:00.
@@ -1125,16 +1008,13 @@ test "Rewind stops at nightfall and says why, and the seabed's record stays as i
   set_time_limit(8m)
   tab = open_ocean(is_drawn: false)
   play_until(tab, "Day 25, 22:30")
-  tab.click("Read the seabed")
-  rows = tab.texts(css("tbody tr:has(.sample)"))
-  tab.click("Close")
+  rows = record_shown(tab)
   expect tab.attribute("Rewind", "data-tip") == "Rewind"
 
   expect rewind(tab, 2) == ["Day 25, 22:00", "Day 25, 21:00"]
   expect_no_hour_left(tab)
   expect tab.attribute("Rewind", "data-tip") == "Rewind stops at 21:00, when a band is buried"
-  tab.click("Read the seabed")
-  expect rows[0].starts_with("24*") and tab.texts(css("tbody tr:has(.sample)")) == rows
+  expect rows[0].starts_with("24*") and record_shown(tab) == rows
 }
 
 test "Rewind works while the GPU is away" {
@@ -1148,22 +1028,9 @@ test "Rewind works while the GPU is away" {
 }
 
 fn open_playing(rate: Int, speed: Str) -> BrowserTab {
-  tab = open_blank_tab()
-  tab.add_gpu()
-  tab.resize(500, 500)
-  tab.set_frame_rate(rate)
-  tab.visit("/")
-  tab.set_gpu_drawing(false)
-  wait(200ms)
+  tab = open_at_frame_rate(rate)
   tab.click(speed)
   tab
-}
-
-fn record_shown(tab: BrowserTab) -> List<Text> {
-  tab.click("Read the seabed")
-  rows = tab.texts(css("tbody tr:has(.sample)"))
-  tab.click("Close")
-  rows
 }
 
 test "on a fresh page, Rewind goes back in the last frames of 20:50, and is dimmed in the next" {
@@ -1191,7 +1058,7 @@ test "on a fresh page, Rewind goes back in the last frames of 20:50, and is dimm
   tab.click("Pause")
   buried = record_shown(tab)
   expect buried[0].starts_with("24*")
-  expect (figure(buried[0].cut_last(' ').1 else "") - 477_000).abs() < 5000
+  expect (carbon_in_row(buried[0]) - 477_000).abs() < 5000
   expect rewind(tab, 1) == ["Day 25, 21:00"] and record_shown(tab) == buried
 }
 
@@ -1204,13 +1071,6 @@ fn open_desktop_at(time: Str) -> BrowserTab {
   tab.resize(1280, 800)
   wait(frame)
   tab
-}
-
-fn tap_picture(tab: BrowserTab, x: F64, y: F64) {
-  tab.point_at(css("canvas"), x, y)
-  tab.pointer_down()
-  tab.pointer_up()
-  wait(frame)
 }
 
 // The kind that's followed, what it holds and picks, and its track. Depths are kept in tenths of a
@@ -1271,7 +1131,7 @@ test "wherever the lens is drawn, a tap just inside its rim keeps the animal, an
       expect animal_shown(tab) != before
 
       // In empty water, the next tap could find this same animal.
-      for button in [css(".kinds [aria-pressed=true]"), "Copepod"] {
+      for button in [followed_kind(), "Copepod"] {
         tab.click(button)
         wait(frame)
       }
