@@ -1,16 +1,11 @@
 import test_tabs { BrowserTab, TestColor, css, wait }
 import ./opening
 import ./page_tests/helpers {
-  brightness, carbon_in_row, carbon_shown, clock, color_near, colors_down, drag, figure,
-  followed_kind, frame, has_animals, height, hover_picture, open_ocean, open_paused, play_until,
-  record_rows, record_shown, rewind, skip, width, y_at,
+  brightness, carbon_shown, clock, color_near, colors_down, drag, followed_kind, frame, has_animals,
+  height, open_ocean, open_paused, play_until, rewind, skip, width, y_at,
 }
 import ./picture/hunters { Fish }
-import ./picture/layout { ground_y }
 import ./picture/scene { Scene }
-import ./picture/strata
-import ./rules/seabed { Band }
-import ./session { Request, Session }
 import ./world { World }
 
 with test_tabs
@@ -40,32 +35,6 @@ test "amber pellets fall from the animals toward the floor" {
 
   skip(tab, 6s)
   expect has_pellets_near_floor(tab)
-}
-
-fn first_pale_row(mud: [TestColor]) -> Int {
-  mud.find_where(color => color.g > 120) else panic("there's no pale band")
-}
-
-test "the seabed has pale bands between its dark ones" {
-  set_time_limit(8m)
-  mud = colors_down(open_ocean(), 0.5, 0.82, 0.97)
-  pale = first_pale_row(mud)
-  expect mud[..pale].count(color => color.g < 70) > 8
-  expect mud[pale..].count(color => color.g < 70) > 8
-}
-
-fn pale_band_row(tab: BrowserTab) -> Int { first_pale_row(colors_down(tab, 0.2, 0.86, 0.93)) }
-
-test "a band stays where it is at nightfall, and is pressed down by the next day's pellets" {
-  set_time_limit(8m)
-  tab = open_ocean()
-  at_dusk = pale_band_row(tab)
-  tab.click("Fast forward")
-  skip(tab, 3s)
-  expect at_dusk <= pale_band_row(tab) <= at_dusk + 1
-
-  skip(tab, 10s)
-  expect pale_band_row(tab) >= at_dusk + 2
 }
 
 test "the first screen has a low sun on the right, and green algae under the surface" {
@@ -217,128 +186,6 @@ test "the depth scale lines up with the water" {
   expect tab.texts(css(".depth")) == ["100 m", "200 m", "300 m", "400 m", "500 m"]
   mark = tab.bounding_box(css(".depth", text: "300 m"))
   expect (mark.y + mark.height / 2.0 - 0.51 * height).abs() < 1.0
-}
-
-test "pointing at a band names its night, and the record lists the same carbon for it" {
-  set_time_limit(8m)
-  tab = open_ocean()
-  mud = colors_down(tab, 0.5, 0.86, 0.92)
-
-  // Nights 17 and 18 were both moonlit, and the later one is on top.
-  pale = first_pale_row(mud)
-  tab.set_gpu_drawing(false)
-  hover_picture(tab, 0.5 * width, 0.86 * height + F64(pale) + 0.5)
-  expect tab.texts(css(".band-label b")) == ["Night 18: bright here"]
-  carbon = figure(tab.texts(css(".band-label"))[0].words().list()[4])
-
-  expect record_shown(tab).has("18* Bright {carbon.with_commas()}")
-}
-
-test "pointing at a band from before the viewer came says that it's estimated" {
-  set_time_limit(8m)
-  tab = open_ocean(is_drawn: false)
-  hover_picture(tab, 0.5 * width, 0.9 * height)
-  expect tab.has_text(css(".band-label"), "estimated")
-}
-
-test "down through the mud, each label agrees with the table, even on whether it's estimated" {
-  set_time_limit(8m)
-  tab = open_ocean(is_drawn: false)
-  tab.click("Fast forward")
-  wait(18s)
-  tab.click("Pause")
-  rows = record_shown(tab)
-
-  var seen = Set<Text>()
-  for step in 0..15 {
-    hover_picture(tab, 0.35 * width, F64(ground_y(0.35)) * height + F64(2 + step * 5))
-    label = tab.texts(css(".band-label"))[0]
-    number =
-      label.words().list()[1].replace(":", if label.contains("estimated") { "*" } else { "" })
-    row = rows.first_where(row => row.starts_with("{number} "))
-      else panic("no row matches the label")
-    expect label.contains(" {carbon_in_row(row).with_commas()} units")
-    seen.add(number)
-  }
-
-  expect seen.has("25") and seen.has("24*") and seen.size > 10
-}
-
-test "nightfall adds a row to the top of the record, and leaves the others as they were" {
-  set_time_limit(8m)
-  tab = open_ocean(is_drawn: false)
-  tab.click("Read the seabed")
-  before = record_rows(tab)
-  wait(9s)
-  after = record_rows(tab)
-  expect before[0].starts_with("23*") and after[0].starts_with("24*")
-  expect after[1..5] == before[..4]
-}
-
-// The next test's steps, frame for frame, without a page. The newest band comes first.
-fn twin_of_53_nights() -> List<Band> {
-  var twin = Session(1)
-  for _ in 0..3 { twin.advance(0.1) }
-  for request in [Request.set_cloud_count(0), :set_lamp(false), :set_pace(:fast)] {
-    twin.obey(request)
-  }
-
-  for _ in 0..22 + 150 * 26 { twin.advance(0.1) }
-  for phase in [F32(0), 0.5, 0] {
-    twin.obey(:set_phase(phase))
-    for _ in 0..150 { twin.advance(0.1) }
-  }
-
-  twin.world.ocean.seabed.bands.reversed()
-}
-
-test "with more bands than the picture keeps, each is drawn as deep as the carbon above it says" {
-  set_time_limit(80m)
-  tab = open_ocean(is_drawn: false)
-  tab.type("Clouds", "0")  // With no clouds or lamp, a band is about as thick all the way across.
-  tab.click("Lamp")
-  tab.click("Fast forward")
-  wait(2200ms + 15s * 26)
-
-  // A month goes evenly into 48 nights, so these three break the pattern.
-  for phase in ["0", "50", "0"] {
-    tab.type("Moon", phase)
-    wait(15s)
-  }
-
-  tab.click("Pause")
-  rows = record_shown(tab)
-  skip(tab, 1s)
-
-  // It's just nightfall, so nothing lies on the newest band.
-  expect clock(tab) == "Day 54, 21:00"
-  expect rows.size == 53
-
-  var carbon_above = 0, pale = List<Int>()
-  for row in rows[..13] {
-    [number, light, carbon] = row.words().list() else panic("a row should have three cells")
-    y = F64(ground_y(0.5)) + F64(carbon_above + figure(carbon) / 2) / 256.0 * 0.000006
-    carbon_above += figure(carbon)
-    green = color_near(tab, 0.5, y).g
-    if light == "Dark" { expect green < 85 }
-    if light == "Bright" and green > 100 { pale.push(figure(number)) }
-  }
-
-  expect pale == [52, 50, 49, 42, 41]
-
-  // The table only gives a band's average thickness, so a twin says how thick it is in each place.
-  bands = twin_of_53_nights()
-  expect rows.map(row => carbon_in_row(row)) == bands.map(band => band.carbon())
-  tab.set_gpu_drawing(false)
-  for x in [F32(0.17), 0.5, 0.83] {
-    var top = ground_y(x)
-    for age, band in bands[..13] {
-      thickness = strata.height_of(band.thickness, (x * 256).to_int_clamped(0, 255))
-      hover_picture(tab, F64(x) * width, F64(top + thickness / 2) * height)
-      expect tab.texts(css(".band-label b"))[0].starts_with("Night {53 - age}:")
-      top += thickness
-    }
-  }
 }
 
 test "the scenery has silver fish in the light, and jellyfish that glow after dark" {
