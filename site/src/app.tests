@@ -2,8 +2,8 @@
 import test_tabs { css, wait }
 import ./opening
 import ./page_tests/helpers {
-  carbon_shown, clock, color_near, drag, followed_kind, frame, has_animals, height, open_ocean,
-  open_paused, play_until, rewind, skip, width, y_at,
+  carbon_shown, clock, color_near, drag, followed_kind, frame, has_animals, height, open_desktop,
+  open_ocean, open_paused, play_until, rewind, skip, width, y_at,
 }
 import ./world { World }
 
@@ -64,6 +64,20 @@ test "each row of the ledger shows its own pool" {
     sea.pellets.sinking.sum(pellet => pellet.carbon),
     sea.seabed.bands.sum(band => band.thickness.sum()) + sea.seabed.fresh.sum(),
   ]
+}
+
+test "only the three small pools have bars, and each is filled by its share of 1,900,000" {
+  set_time_limit(8m)
+  tab = open_desktop()
+  expect tab.texts(css(".ledger div:has(.bar) dt")) == ["Algae", "Animals", "Pellets"]
+
+  (bars, fills) = (tab.bounding_boxes(css(".bar")), tab.bounding_boxes(css(".bar span")))
+  shares = List.filled_by(3, row => fills[row].width / bars[row].width)
+  for row, units in carbon_shown(tab)[1..4] {
+    expect (shares[row] - F64(units) / 1_900_000.0).abs() < 0.001
+  }
+
+  expect (shares[0] - 0.74).abs() < 0.01 and 0.06 < shares[1] < 0.07
 }
 
 // ## Without a GPU

@@ -2,8 +2,8 @@
 import test_tabs { BoundingBox, BrowserTab, becomes_true, css, wait }
 import ../picture/layout { y_of_altitude }
 import ./helpers {
-  carbon_in_row, carbon_shown, clock, drag, figure, frame, is_within, middle_y, open_ocean,
-  open_paused, play_until, record_shown, rewind, sky_shown,
+  carbon_in_row, carbon_shown, clock, drag, figure, frame, is_within, middle_y, open_desktop,
+  open_ocean, open_paused, play_until, record_shown, rewind, sky_shown,
 }
 
 with test_tabs
@@ -337,4 +337,18 @@ test "a result's chart and bands show the same figures as its table" {
   (dark, pale) = (css(".pile-a .band:first-child"), css(".pile-b .band:first-child"))
   expect (tab.attribute(dark, "style") else "").contains("rgb(65, 57, 77)")
   expect (tab.attribute(pale, "style") else "").contains("rgb(206, 192, 171)")
+}
+
+test "a short test's chart is labeled every six hours, and a long one's every twelve" {
+  set_time_limit(12m)
+  tab = open_desktop()
+  for index, (nights, percent, hours) in [
+    ("1 night", 52, "18 0 6 12 18"),
+    ("3 nights", 54, "0 12 0 12 0 12"),
+  ] {
+    tab.type("Nights to run", nights)
+    run_test(tab, index + 1)
+    expect tab.texts(css(".results h3")) == ["B buried {percent}% less carbon than A."]
+    expect tab.texts(css(".hour")).join(" ") == hours
+  }
 }

@@ -1,8 +1,8 @@
 // Following one animal: choosing it, its ring and track, and the lens that magnifies it.
 import test_tabs { BrowserTab, css, wait }
 import ./helpers {
-  colors_down, figure, followed_kind, frame, height, open_ocean, play_until, skip, tap_picture,
-  track_shown, width, y_at,
+  colors_down, figure, followed_kind, frame, height, open_desktop, open_ocean, play_until, skip,
+  tap_picture, track_shown, width, y_at,
 }
 
 with test_tabs
@@ -60,10 +60,9 @@ test "the lens shows the followed animal with its golden meal, and goes when it'
 // ## Tapping the lens
 
 fn open_desktop_at(time: Str) -> BrowserTab {
-  tab = open_ocean(is_drawn: false)
+  tab = open_desktop()
   play_until(tab, time)
   tab.click("Pause")
-  tab.resize(1280, 800)
   wait(frame)
   tab
 }

@@ -38,6 +38,14 @@ pub fn open_paused() -> BrowserTab {
   tab
 }
 
+// The picture is 936 by 800 pixels, with the panel beside it.
+pub fn open_desktop() -> BrowserTab {
+  tab = open_paused()
+  tab.resize(1280, 800)
+  wait(frame)
+  tab
+}
+
 // ## Time
 
 pub fn clock(tab: BrowserTab) -> Text {

@@ -5,8 +5,8 @@ import ../picture/strata
 import ../rules/seabed { Band }
 import ../session { Request, Session }
 import ./helpers {
-  carbon_in_row, clock, color_near, colors_down, figure, height, hover_picture, open_ocean,
-  record_rows, record_shown, skip, width,
+  carbon_in_row, clock, color_near, colors_down, figure, frame, height, hover_picture, open_desktop,
+  open_ocean, record_rows, record_shown, skip, width,
 }
 
 with test_tabs
@@ -41,6 +41,14 @@ test "a band stays where it is at nightfall, and is pressed down by the next day
 
 // ## Pointing at a band
 
+fn band_label(tab: BrowserTab) -> Text {
+  [label] = tab.texts(css(".band-label")) else panic("there should be one label")
+  label
+}
+
+// A label reads "Night 18: bright here", and then gives the band's carbon.
+fn carbon_in_label(label: Str) -> Int { figure(label.words().list()[4]) }
+
 test "pointing at a band names its night, and the record lists the same carbon for it" {
   set_time_limit(8m)
   tab = open_ocean()
@@ -51,7 +59,7 @@ test "pointing at a band names its night, and the record lists the same carbon f
   tab.set_gpu_drawing(false)
   hover_picture(tab, 0.5 * width, 0.86 * height + F64(pale) + 0.5)
   expect tab.texts(css(".band-label b")) == ["Night 18: bright here"]
-  carbon = figure(tab.texts(css(".band-label"))[0].words().list()[4])
+  carbon = carbon_in_label(band_label(tab))
 
   expect record_shown(tab).has("18* Bright {carbon.with_commas()}")
 }
@@ -74,7 +82,7 @@ test "down through the mud, each label agrees with the table, even on whether it
   var seen = Set<Text>()
   for step in 0..15 {
     hover_picture(tab, 0.35 * width, F64(ground_y(0.35)) * height + F64(2 + step * 5))
-    label = tab.texts(css(".band-label"))[0]
+    label = band_label(tab)
     number =
       label.words().list()[1].replace(":", if label.contains("estimated") { "*" } else { "" })
     row = rows.first_where(row => row.starts_with("{number} "))
@@ -84,6 +92,33 @@ test "down through the mud, each label agrees with the table, even on whether it
   }
 
   expect seen.has("25") and seen.has("24*") and seen.size > 10
+}
+
+test "the fresh layer has a label too, which goes when the pointer leaves the picture" {
+  set_time_limit(8m)
+  tab = open_desktop()
+  hover_picture(tab, 490.0, 644.0)
+  label = band_label(tab)
+  expect label.starts_with("Night 24: dim here") and label.ends_with("(estimated)")
+  expect (carbon_in_label(label) - 462_000).abs() < 1000
+
+  tab.hover(css("h1"))
+  wait(frame)
+  expect tab.count(css(".band-label")) == 0
+}
+
+test "on a phone, a label at either edge lies wholly inside the picture" {
+  set_time_limit(8m)
+  tab = open_desktop()
+  tab.resize(360, 640)
+  for x in [1.0, 359.0] {
+    hover_picture(tab, x, 470.0)
+    expect band_label(tab).starts_with("Night 14:") and carbon_in_label(band_label(tab)) == 527_298
+
+    (label, picture) = (tab.bounding_box(css(".band-label")), tab.bounding_box(css("canvas")))
+    expect picture.x <= label.x and label.x + label.width <= picture.x + picture.width
+    expect picture.y <= label.y and label.y + label.height <= picture.y + picture.height
+  }
 }
 
 // ## The record
@@ -97,6 +132,31 @@ test "nightfall adds a row to the top of the record, and leaves the others as th
   after = record_rows(tab)
   expect before[0].starts_with("23*") and after[0].starts_with("24*")
   expect after[1..5] == before[..4]
+}
+
+test "the record sorts by carbon either way, and opens again with the newest night first" {
+  set_time_limit(8m)
+  tab = open_desktop()
+  tab.click("Read the seabed")
+  tab.click("Carbon")
+  rising = record_rows(tab)
+  expect rising.size == 23 and rising.map(carbon_in_row) == rising.map(carbon_in_row).sorted()
+  expect rising[..2] == ["9* Bright 325,188", "2* Bright 326,951"]
+  expect rising[22] == "21* Dark 527,516"
+
+  tab.click("Carbon")
+  expect record_rows(tab)[..2] == ["21* Dark 527,516", "14* Dark 527,298"]
+
+  tab.click("Close")
+  expect record_shown(tab)[0] == "23* Dark 523,956"
+}
+
+test "in the record, a band with more carbon has a taller chip" {
+  set_time_limit(8m)
+  tab = open_desktop()
+  tab.click("Read the seabed")
+  chips = tab.bounding_boxes(css(".sample"))
+  expect [23, 21, 19, 18].map(night => chips[23 - night].height) == [21.0, 22.0, 20.0, 14.0]
 }
 
 // ## A deep seabed

@@ -3,7 +3,10 @@ import test_tabs { BrowserTab, css, wait }
 import ../hand { Handle }
 import ../opening
 import ../picture/layout { y_of_altitude }
-import ./helpers { color_near, drag, frame, has_animals, height, open_ocean, skip, width, y_at }
+import ./helpers {
+  color_near, drag, frame, has_animals, height, hover_picture, open_desktop, open_ocean, skip,
+  width, y_at,
+}
 
 with test_tabs
 
@@ -31,6 +34,42 @@ test "a second finger doesn't disturb the first one's drag" {
   tab.finger_up()
   wait(frame)
   expect tab.value("Ship") == "30"
+}
+
+// The style sheet makes these an open hand, a closed one and the usual arrow.
+fn cursor(tab: BrowserTab) -> Text? { tab.attribute(css("canvas"), "class") }
+
+test "the cursor is an open hand over the ship, and a closed one while it's dragged" {
+  set_time_limit(8m)
+  tab = open_desktop()
+  hover_picture(tab, 655.0, 165.0)
+  expect cursor(tab) == "cursor-grab"
+
+  tab.pointer_down()
+  wait(frame)
+  expect cursor(tab) == "cursor-grabbing"
+
+  hover_picture(tab, 300.0, 165.0)
+  tab.pointer_up()
+  wait(frame)
+  expect cursor(tab) == "cursor-grab" and tab.value("Ship") == "32" and tab.is_checked("Lamp")
+
+  hover_picture(tab, 300.0, 400.0)
+  expect cursor(tab) == "cursor-plain"
+}
+
+test "a touch on the ship switches its lamp, unless the browser cancels it" {
+  set_time_limit(8m)
+  tab = open_desktop()
+  tab.finger_down(css("canvas"), 655.0, 165.0)
+  tab.cancel_touch()
+  wait(frame)
+  expect tab.value("Ship") == "70" and tab.is_checked("Lamp")
+
+  tab.finger_down(css("canvas"), 655.0, 165.0)
+  tab.finger_up()
+  wait(frame)
+  expect tab.value("Ship") == "70" and not tab.is_checked("Lamp")
 }
 
 // ## The panel's controls
