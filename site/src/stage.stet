@@ -61,12 +61,7 @@ task play {
     for errand in asked {
       match errand {
         :obey(request) => current.obey(request)
-        :rewind(shown) => {
-          current.rewind(shown)
-
-          // It tells by the minute whether its copy is current, and now a minute can come twice.
-          artist = none
-        }
+        :rewind(shown) => current.rewind(shown)
         :run_test(chosen) => lab.run(chosen, current.world.ocean, current.world.sky)
       }
     }

@@ -14,11 +14,13 @@ const most_memories = 6
 // The world as it stood when a whole hour struck.
 data Memory { ocean: PackedOcean, sky: Sky }
 
-// `part_minute` is how far time has run past the ocean's last step, from 0.0 to 1.0.
+// `part_minute` is how far time has run past the ocean's last step, from 0.0 to 1.0. A minute can
+// be played more than once, and `times_rewound` tells those apart.
 pub type World {
   pub readonly ocean: Ocean,
   pub sky: Sky,
   pub readonly part_minute: F64 = 0.0,
+  pub readonly times_rewound: Size = 0,
   memories: List<Memory> = [],
 }
   // It remembers six hours at most. They're the latest to have struck, with the oldest first.
@@ -144,7 +146,7 @@ pub spec fn World.went_back_from(self, later: World, shown: Size) -> Bool {
 
 pub fn World.rewind(edit self, shown: Size) {
   proved require @can_rewind(shown)
-  claim @went_back_from(old self, shown)
+  claim @went_back_from(old self, shown) and @times_rewound == old @times_rewound + 1
 
   // Buried bands keep their order and thickness, and no animal is lost.
   claim @ocean.seabed.bands == old @ocean.seabed.bands
@@ -153,4 +155,5 @@ pub fn World.rewind(edit self, shown: Size) {
   index = (@hour_to_go_back_to(shown) - @first_hour()) / hour
   @memories.truncate(index + 1)
   (@ocean, @sky, @part_minute) = (@memories[index].ocean.unpack(), @memories[index].sky, 0.0)
+  @times_rewound += 1
 }

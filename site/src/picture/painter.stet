@@ -16,8 +16,10 @@ import ./snow { Snow }
 import ./swarm { Swarm }
 import ./water { Water }
 
-// All that stays on the GPU between frames, which is a copy of the ocean as it was at `minute`.
+// All that stays on the GPU between frames. It's a copy of the ocean as it was at `minute`, when
+// the world had gone back `times_rewound` times.
 pub type Painter {
+  times_rewound: Size,
   minute: Size? = none,
   sea: Water,
   animals: Swarm,
@@ -28,6 +30,7 @@ pub type Painter {
 
 pub fn Painter.new(shown: World) -> Painter {
   Painter {
+    times_rewound: shown.times_rewound,
     sea: Water(),
     animals: Swarm(shown.ocean),
     pellets: Snow(shown.ocean.pellets),
@@ -37,6 +40,10 @@ pub fn Painter.new(shown: World) -> Painter {
 }
 
 fn Painter.catch_up(edit self, shown: World) {
+  // Each part goes by the minute to tell what's new, and after a rewind the same minute can hold
+  // another ocean.
+  if @times_rewound != shown.times_rewound { self = Painter(shown) }
+
   @sea.relight(shown.sky.lighting())
   if @minute == shown.ocean.minute { return }
   @minute = shown.ocean.minute

@@ -39,3 +39,8 @@ test "the GPU is given all 100,000 animals as they are now, however many minutes
     expect index == 100_000
   }
 }
+
+// The painter's tests compare two copies by this.
+pub fn words_on_gpu(animals: Swarm) -> List<u32> {
+  animals.shifts.flat_map(snapshot => snapshot.words.read())
+}
