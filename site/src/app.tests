@@ -87,6 +87,13 @@ test "a browser with no GPU is told why there's no ocean" {
   expect tab.has_text(css("[role=alert]"), "WebGPU")
 }
 
+test "with no GPU, a pointer on the empty picture doesn't bring up the panel" {
+  tab = test_tabs.open_tab("/")
+  tab.click(css("canvas"))
+  wait(1s)
+  expect tab.count(css(".clock")) == 0
+}
+
 test "the world goes on where it left off after the GPU is lost" {
   set_time_limit(8m)
   tab = open_ocean()

@@ -10,28 +10,102 @@ import ./picture/painter { Painter }
 import ./record { Night, read_new_bands }
 import ./session { Request, Session, Status }
 
-// In milliseconds. Laying the panel out at every frame would cost as much as the ocean does.
-const panel_interval = 90.0
-
 var screen: HTMLCanvasElement? = none
-pub var has_gpu: Bool? = none
-var was_gpu_lost = false
-pub var status: Status? = none
-pub var nights: List<Night> = []
 
-// A test waits in line with the requests, so it starts from the sky as it was when it was asked
-// for.
+// ## The frame loop
+
+task play {
+  run while @screen is some(canvas)
+
+  var current = Session(1), artist: Painter? = none
+  var last_frame = await Window.next_frame()
+  loop {
+    now = await Window.next_frame()
+
+    // A hidden tab gets no frames, so the gap is limited.
+    seconds = min(now - replace(edit last_frame, now), 100.0) / 1000.0
+    had_errands = not @errands.is_empty()
+    carry_out_errands(edit current)
+
+    // Time stands still while there's no GPU, but the controls go on working.
+    if @has_gpu == true {
+      pass_time(edit current, seconds, now, had_errands)
+      paint(edit artist, canvas, current)
+    } else if had_errands {
+      publish(current)
+    }
+  }
+}
+
+fn pass_time(edit current: Session, seconds: F64, now: F64, had_errands: Bool) {
+  // A press is carried out before time moves again, so a Rewind that's left lit will work.
+  claim if @status is some(status) and status.can_rewind { current.world.can_rewind(status.minute) }
+
+  current.advance(seconds)
+  if had_errands or is_panel_stale(current, now) {
+    publish(current)
+    @last_published = now
+  }
+}
+
+// ## Errands
+
+// The session belongs to `play`, so what the viewer asks for waits here until the next frame.
+//
+// A rewind isn't a Request, since it's proved that no Request changes the ocean. Nor is a fair
+// test, which is the lab's job. Both wait in line with the requests, so that a test starts from
+// the world as it was when it was asked for.
 type Errand = obey(Request) | rewind(shown: Size) | run_test(Plan)
 var errands: List<Errand> = []
 
-// The session belongs to `play`, which carries a request out at the next frame.
-pub fn ask(request: Request) {
-  if @status is not none { @errands.push(:obey(request)) }
+pub fn ask(request: Request) { line_up(:obey(request)) }
+
+pub fn ask_to_rewind(shown: Size) { line_up(:rewind(shown)) }
+
+pub fn ask_for_test(chosen: Plan) { line_up(:run_test(chosen)) }
+
+// The canvas hears the pointer before there's an ocean in it. An errand then would bring up the
+// panel, even in a browser that has no GPU.
+fn line_up(errand: Errand) {
+  if @status is not none { @errands.push(errand) }
 }
 
-pub fn ask_to_rewind(shown: Size) { @errands.push(:rewind(shown)) }
+fn carry_out_errands(edit current: Session) {
+  for errand in replace(edit @errands, []) {
+    match errand {
+      :obey(request) => current.obey(request)
+      :rewind(shown) => current.rewind(shown)
+      :run_test(chosen) => lab.run(chosen, current.world.ocean, current.world.sky)
+    }
+  }
+}
 
-pub fn ask_for_test(chosen: Plan) { @errands.push(:run_test(chosen)) }
+// ## What the panel shows
+
+pub var status: Status? = none
+pub var nights: List<Night> = []
+
+// In milliseconds. Laying the panel out at every frame would cost as much as the ocean does.
+const panel_interval = 90.0
+var last_published = 0.0
+
+// The panel's figures may lag, but it can't go on offering an hour that nightfall has taken.
+fn is_panel_stale(current: Session, now: F64) -> Bool {
+  published = @status else return true
+  offers_lost_hour = published.can_rewind and not current.world.can_rewind(published.minute)
+  now - @last_published > panel_interval or offers_lost_hour
+}
+
+fn publish(current: Session) {
+  @status = current.status()
+  bands = current.world.ocean.seabed.bands
+  if @nights.size < bands.size { read_new_bands(edit @nights, bands) }
+}
+
+// ## The GPU
+
+pub var has_gpu: Bool? = none
+var was_gpu_lost = false
 
 // A browser may take its GPU away, as after a long sleep, and then have none for a while.
 task find_gpu {
@@ -46,63 +120,15 @@ task find_gpu {
   }
 }
 
-task play {
-  run while @screen is some(canvas)
-
-  var current = Session(1)
-  var artist: Painter? = none
-  var last_frame = await Window.next_frame(), last_published = last_frame
-  loop {
-    now = await Window.next_frame()
-
-    // A hidden tab gets no frames, so the gap is limited.
-    seconds = min(now - replace(edit last_frame, now), 100.0) / 1000.0
-    asked = replace(edit @errands, [])
-    for errand in asked {
-      match errand {
-        :obey(request) => current.obey(request)
-        :rewind(shown) => current.rewind(shown)
-        :run_test(chosen) => lab.run(chosen, current.world.ocean, current.world.sky)
-      }
-    }
-
-    // Time stands still while there's no GPU, but the controls go on working.
-    if @has_gpu != true {
-      if not asked.is_empty() { publish(current) }
-      continue
-    }
-
-    is_panel_due = not asked.is_empty() or now - last_published > panel_interval
-    if pass_time(edit current, seconds, is_panel_due) { last_published = now }
-
-    // The GPU may have gone and come back between two frames.
-    if replace(edit @was_gpu_lost, false) { artist = none }
-    graphics.resize_to_display(canvas, most_pixels: 2_500_000)
-    if artist is none { artist = Painter(current.world) }
-    if edit artist is some(ready) { ready.paint(canvas, current.world, current.followed?.index) }
-  }
+fn paint(edit artist: Painter?, canvas: HTMLCanvasElement, current: Session) {
+  // A painter's buffers go with the GPU, which may have gone and come back between two frames.
+  if replace(edit @was_gpu_lost, false) { artist = none }
+  graphics.resize_to_display(canvas, most_pixels: 2_500_000)
+  if artist is none { artist = Painter(current.world) }
+  if edit artist is some(ready) { ready.paint(canvas, current.world, current.followed?.index) }
 }
 
-// Returns whether it published. The panel's figures may lag, but it can't go on offering an hour
-// that nightfall has taken.
-fn pass_time(edit current: Session, seconds: F64, is_panel_due: Bool) -> Bool {
-  // A press is carried out before time moves again, so a Rewind that's left lit will work.
-  claim if @status is some(shown) and shown.can_rewind { current.world.can_rewind(shown.minute) }
-
-  current.advance(seconds)
-  if not is_panel_due and @status is some(shown) {
-    if not shown.can_rewind or current.world.can_rewind(shown.minute) { return false }
-  }
-
-  publish(current)
-  true
-}
-
-fn publish(current: Session) {
-  @status = current.status()
-  bands = current.world.ocean.seabed.bands
-  if @nights.size < bands.size { read_new_bands(edit @nights, bands) }
-}
+// ## The canvas
 
 fn spot_of(event: PointerEvent) -> Spot {
   height = max(event.height, 1.0)
