@@ -4,7 +4,7 @@
 import ./opening
 import ./rules/ocean { Ocean, PackedOcean }
 import ./rules/sky { Sky }
-import ./rules/units { Lighting, day, hour }
+import ./rules/units { Lighting, day, hour, on_clock }
 
 part world/memory, world/specs
 

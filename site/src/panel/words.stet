@@ -1,17 +1,17 @@
 // How the panel describes the sky.
 import ../rules/ocean { nightfall }
 import ../rules/sky { Sky }
-import ../rules/units { day, hour }
+import ../rules/units { day, hour, on_clock }
 
-// The clock moves ten minutes at a time, since single minutes go by too fast to read.
 pub fn clock(minute: Size) -> Text {
-  "Day {minute / day + 1}, {(minute % day / hour).zero_pad(2)}:{minute % hour / 10}0"
+  time = on_clock(minute)
+  "Day {time / day + 1}, {(time % day / hour).zero_pad(2)}:{(time % hour).zero_pad(2)}"
 }
 
 // At nightfall the button is dimmed though earlier hours were played, so the panel says why.
 pub const rewind_limit = "Rewind stops at 21:00, when a band is buried"
 
-pub fn clock_shows_nightfall(minute: Size) -> Bool { minute % day / 10 == nightfall / 10 }
+pub fn clock_shows_nightfall(minute: Size) -> Bool { on_clock(minute) % day == nightfall }
 
 const phase_names: [Str; 8] = [
   "New moon",

@@ -31,3 +31,7 @@ pub fn light_at(surface: Light, depth: Depth) -> Light { max(surface - depth, 0)
 // Times are in minutes, from a midnight.
 pub const hour = 60
 pub const day = 24 * hour
+
+// The clock moves ten minutes at a time, since single minutes go by too fast to read. Rewind goes
+// by the time that it shows.
+pub fn on_clock(minute: Size) -> Size { minute - minute % 10 }

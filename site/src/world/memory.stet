@@ -27,12 +27,12 @@ fn World.first_hour(self) -> Int { (@ocean.minute / hour + 1 - @memories.size) *
 
 // ## Going back
 
-// The clock only shows tens of minutes, so 06:09 goes back to 05:00, and 06:10 to 06:00.
+// This goes by the time on the clock, so 06:09 goes back to 05:00, and 06:10 to 06:00.
 fn hour_before(minute: Size) -> Int {
-  spec on_clock = minute - minute % 10
-  claim result % hour == 0 and result < on_clock <= result + hour
+  spec in_tens = minute - minute % 10  // This is spelled out, so that it checks `on_clock`.
+  claim result % hour == 0 and result < in_tens <= result + hour
 
-  (minute - 10).floor_div(hour) * hour
+  (on_clock(minute) - 1).floor_div(hour) * hour
 }
 
 // The clock can be a little behind the ocean, so `shown` is the minute that it was drawn for. It's
