@@ -1,8 +1,8 @@
 // The world, and what the viewer is doing to it.
 import ./hand { Hand, Spot }
 import ./picture/layout { ground_y, surface_y }
-import ./picture/lens
-import ./picture/scene { Scene }
+import ./picture/lens { Glass }
+import ./picture/scene { daylight_from }
 import ./record { Night, night_at }
 import ./rules/census { Census }
 import ./rules/grazer { Kind }
@@ -30,14 +30,14 @@ pub type Request =
   | tag(Kind)
   | untag
 
-// `lens_sky` is the sky that the lens on the screen was drawn under, if there's one. A request can
-// change the world before the next frame shows it.
+// `lens_daylight` is the daylight that placed the lens on the screen, if there's one. It's kept
+// since a rewind can change the sky before the next frame moves the lens.
 pub type Session {
   pub readonly world: World,
   pub readonly followed: Tag?,
   hand: Hand = Hand(),
   pace: Pace = :normal,
-  lens_sky: Sky? = none,
+  lens_daylight: F32? = none,
 }
   claim @world.ocean.grazers.size == 100_000
 
@@ -80,7 +80,7 @@ fn Session.press(edit self, spot: Spot) {
 }
 
 fn Session.is_on_lens(self, spot: Spot) -> Bool {
-  @lens_sky is some(above) and lens.covers(spot.at, Scene(above, 0, spot.width, 0))
+  @lens_daylight is some(daylight) and Glass(daylight, spot.width).covers(spot.at)
 }
 
 // `shown` is the minute that the clock was drawn for.
@@ -110,7 +110,7 @@ pub fn Session.advance(edit self, seconds: F64) {
   @world.advance(seconds * @pace.speed)
   @hand.carry(edit @world.sky)
   if edit @followed is some(tagged) { tagged.record(@world.ocean) }
-  @lens_sky = @followed.map(_ => @world.sky)
+  @lens_daylight = if @followed is none { none } else { daylight_from(@world.sky.sun()) }
 }
 
 // All that the page shows outside the canvas.

@@ -21,21 +21,26 @@ const brass = rgb(0.9, 0.78, 0.55)
 // How far the rim stands out past the glass.
 const rim = 0.0006
 
-// The glass is at `center`, and shows the water around `focus`.
-data Lens { center: Vec2, radius: F32, focus: Vec2 }
+// Where the lens is in the picture.
+pub type Glass { center: Vec2, radius: F32 }
+
+// It keeps to the water that the animals have left, so it sinks as they rise.
+pub fn Glass.new(daylight: F32, picture_width: F32) -> Glass {
+  radius = min(0.11, picture_width * 0.17)
+  y = mix(0.665, 0.345, smoothstep(0, 0.4, daylight))
+  Glass { center: vec2(picture_width - radius - 0.02, y), radius }
+}
+
+fn Glass.outside(self, at: Vec2) -> F32 { (at - @center).length() - @radius }
+
+// The rim counts too.
+pub fn Glass.covers(self, at: Vec2) -> Bool { @outside(at) <= rim }
+
+// The glass shows the water around `focus`.
+data Lens { glass: Glass, focus: Vec2 }
 
 // `blur` is in the portrait's own units.
 data Portrait { speck: Speck, at: Vec2, size: F32, blur: F32, strength: F32 }
-
-// The glass keeps to the water that the animals have left, so it sinks as they rise.
-fn Lens.new(focus: Vec2, now: Scene) -> Lens {
-  radius = min(0.11, now.width * 0.17)
-  y = mix(0.665, 0.345, smoothstep(0, 0.4, now.daylight))
-  Lens { center: vec2(now.width - radius - 0.02, y), radius, focus }
-}
-
-// Whether this point is on the glass or its rim. Their place doesn't depend on the focus.
-pub fn covers(at: Vec2, now: Scene) -> Bool { Lens(Vec2.zero(), now).outside(at) <= rim }
 
 pub fn draw(
   edit pass: RenderPass,
@@ -45,20 +50,21 @@ pub fn draw(
   part_minute: F32,
   now: Scene,
 ) {
-  lens = Lens(point_of(index, sea, part_minute, now), now)
+  glass = Glass(now.daylight, now.width)
+  lens = Lens { glass, focus: point_of(index, sea, part_minute, now) }
   pass.draw_quads(
-    gpu.Buffer.of([Quad.stroke(lens.focus, lens.center, lens.radius * 1.1)]),
+    gpu.Buffer.of([Quad.stroke(lens.focus, glass.center, glass.radius * 1.1)]),
     :alpha,
     quad => quad,
-    (pixel, _) => lens.glass_at(pixel.position_2d(), backdrop, now),
+    (pixel, _) => lens.color_at(pixel.position_2d(), backdrop, now),
   )
 
   var portraits = lens.neighbors(index, sea, part_minute, now)
   speck = Speck.of(sea.grazers[index], index)
   portraits.push(Portrait {
     speck,
-    at: lens.center,
-    size: lens.radius * 0.68,
+    at: glass.center,
+    size: glass.radius * 0.68,
     blur: 0,
     strength: 1,
   })
@@ -72,7 +78,7 @@ pub fn draw(
       sin(now.time * 0.8 + portrait.speck.nearness * 70) * 0.4,
     ),
     (pixel, portrait) => portrait.color_at(pixel.uv * 2 - 1, now)
-      * smoothstep(-0.002, -0.012, lens.outside(pixel.position_2d())),
+      * smoothstep(-0.002, -0.012, glass.outside(pixel.position_2d())),
   )
 }
 
@@ -85,9 +91,9 @@ fn Lens.neighbors(self, tagged: Size, sea: Ocean, part_minute: F32, now: Scene) 
     }
 
     speck = Speck.of(sea.grazers[index], index)
-    at = @center + (point_of(index, sea, part_minute, now) - @focus) * zoom
-    size = @radius * (0.12 + speck.nearness * 0.16)
-    if @outside(at) > size { continue }
+    at = @glass.center + (point_of(index, sea, part_minute, now) - @focus) * zoom
+    size = @glass.radius * (0.12 + speck.nearness * 0.16)
+    if @glass.outside(at) > size { continue }
     portraits.push(Portrait {
       speck,
       at,
@@ -105,19 +111,17 @@ fn is_near(a: Position, b: Position, reach: Int) -> Bool {
   (a.place - b.place).abs() < reach and (a.depth - b.depth).abs() < 50 * meter
 }
 
-fn Lens.outside(self, at: Vec2) -> F32 { (at - @center).length() - @radius }
-
 // The magnified water inside a rim, from which a thread leads to a ring round the animal itself.
-fn Lens.glass_at(self, at: Vec2, backdrop: Water, now: Scene) -> Rgba {
-  outside = @outside(at)
+fn Lens.color_at(self, at: Vec2, backdrop: Water, now: Scene) -> Rgba {
+  outside = @glass.outside(at)
   if outside < 0 {
-    seen = backdrop.color_at(@focus + (at - @center) / zoom, now)
+    seen = backdrop.color_at(@focus + (at - @glass.center) / zoom, now)
       * (0.3 + 0.4 * smoothstep(0, -0.05, outside))
     return seen.mix(brass, now.coverage(-outside - 0.0012)).opaque()
   }
 
-  past_ring = (at - @focus).length() - @radius / zoom
-  thread = max(line(at, @focus, @center) - 0.0002, -past_ring)
+  past_ring = (at - @focus).length() - @glass.radius / zoom
+  thread = max(line(at, @focus, @glass.center) - 0.0002, -past_ring)
   rims = now.coverage(min(outside - rim, past_ring.abs() - 0.001))
   (brass * 2).with_alpha(max(rims, now.coverage(thread) * 0.3))
 }

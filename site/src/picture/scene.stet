@@ -24,11 +24,13 @@ pub fn Scene.new(above: Sky, time: F32, width: F32, pixel: F32) -> Scene {
     pixel,
     sun_at: point_of(sun, width),
     moon_at: moon_point(above, width),
-    daylight: smoothstep(-0.25, 0.55, sun.altitude),
+    daylight: daylight_from(sun),
     twilight: smoothstep(0.62, 0.05, (sun.altitude + 0.04).abs()),
     moonlight: above.fullness() * smoothstep(-0.15, 0.3, moon.altitude),
   }
 }
+
+pub fn daylight_from(sun: Bearing) -> F32 { smoothstep(-0.25, 0.55, sun.altitude) }
 
 // A moon that has set waits on the horizon, so that it can still be picked up.
 pub fn moon_point(above: Sky, width: F32) -> Vec2 {
