@@ -50,14 +50,14 @@ test "the ledger's five pools add up to its total, while the animals eat the alg
 test "each row of the ledger shows its own pool" {
   set_time_limit(8m)
   tab = open_paused()
-  shown = carbon_shown(tab)
+  pools = carbon_shown(tab)
 
   // The clock only shows tens of minutes, so a copy of the world is run until its air matches.
   var twin = World(1)
-  while twin.ocean.air != shown[0] and twin.ocean.minute < opening.minute + 10 { twin.advance(0.1) }
+  while twin.ocean.air != pools[0] and twin.ocean.minute < opening.minute + 10 { twin.advance(0.1) }
 
   sea = twin.ocean
-  expect shown[..5] == [
+  expect pools[..5] == [
     sea.air,
     sea.algae.cells.sum(),
     sea.grazers.sum(animal => animal.gut),

@@ -83,11 +83,11 @@ fn Session.is_on_lens(self, spot: Spot) -> Bool {
   @lens_daylight is some(daylight) and Glass(daylight, spot.width).covers(spot.at)
 }
 
-// `shown` is the minute that the clock was drawn for.
-pub fn Session.rewind(edit self, shown: Size) {
+// `clock_minute` is the minute that the clock was drawn for.
+pub fn Session.rewind(edit self, clock_minute: Size) {
   claim @pace == :paused
-  claim if (old @world).can_rewind(shown) {
-    @world.went_back_from(old @world, shown)
+  claim if (old @world).can_rewind(clock_minute) {
+    @world.went_back_from(old @world, clock_minute)
   } else {
     identical(self, Session { ..old self, pace: :paused })
   }
@@ -98,8 +98,8 @@ pub fn Session.rewind(edit self, shown: Size) {
   @pace = :paused
 
   // An earlier press in the same frame may have gone back as far as there is to go.
-  if not @world.can_rewind(shown) { return }
-  @world.rewind(shown)
+  if not @world.can_rewind(clock_minute) { return }
+  @world.rewind(clock_minute)
   @hand.drop_grip()  // Otherwise what's held would jump straight back to the pointer.
   if edit @followed is some(tagged) { tagged.rewind(@world.ocean) }
 }

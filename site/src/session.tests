@@ -10,14 +10,14 @@ test "a paused ledger counts the ocean as it stands" {
   current.obey(:set_pace(:paused))
   current.advance(0.1)
 
-  (shown, sea) = (current.status().carbon, current.world.ocean)
-  expect (shown.air, shown.animals) == (sea.air, carbon_in(sea.grazers))
+  (carbon, sea) = (current.status().carbon, current.world.ocean)
+  expect (carbon.air, carbon.animals) == (sea.air, carbon_in(sea.grazers))
 }
 
-fn drawn_spot(shown: World, index: Size, width: F32) -> Spot {
-  along = swarm.progress(shown.ocean, shown.ocean.shift_of(index), F32(shown.part_minute))
-  now = Scene(shown.sky, shown.seconds(), width, 0)
-  Spot { at: Speck.of(shown.ocean.grazers[index], index).point(along, now), width }
+fn drawn_spot(world: World, index: Size, width: F32) -> Spot {
+  along = swarm.progress(world.ocean, world.ocean.shift_of(index), F32(world.part_minute))
+  now = Scene(world.sky, world.seconds(), width, 0)
+  Spot { at: Speck.of(world.ocean.grazers[index], index).point(along, now), width }
 }
 
 test "a tap on an animal in the first screen follows that one" {
@@ -87,10 +87,10 @@ test "an animal that was chosen since the hour stays followed, and its track sta
 
 test "a second press before the next frame pauses again, though there's no earlier hour" {
   var current = past_the_first_hour()
-  shown = current.status().minute
-  current.rewind(shown)
+  clock_minute = current.status().minute
+  current.rewind(clock_minute)
   current.obey(:set_pace(:fast))
-  current.rewind(shown)
+  current.rewind(clock_minute)
   current.advance(0.1)
   expect current.status().minute == opening.minute + 30
 }

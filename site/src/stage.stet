@@ -55,12 +55,12 @@ fn pass_time(edit current: Session, seconds: F64, now: F64, had_errands: Bool) {
 // A rewind isn't a Request, since it's proved that no Request changes the ocean. Nor is a fair
 // test, which is the lab's job. Both wait in line with the requests, so that a test starts from
 // the world as it was when it was asked for.
-type Errand = obey(Request) | rewind(shown: Size) | run_test(Plan)
+type Errand = obey(Request) | rewind(clock_minute: Size) | run_test(Plan)
 var errands: List<Errand> = []
 
 pub fn ask(request: Request) { line_up(:obey(request)) }
 
-pub fn ask_to_rewind(shown: Size) { line_up(:rewind(shown)) }
+pub fn ask_to_rewind(clock_minute: Size) { line_up(:rewind(clock_minute)) }
 
 pub fn ask_for_test(chosen: Plan) { line_up(:run_test(chosen)) }
 
@@ -74,7 +74,7 @@ fn carry_out_errands(edit current: Session) {
   for errand in replace(edit @errands, []) {
     match errand {
       :obey(request) => current.obey(request)
-      :rewind(shown) => current.rewind(shown)
+      :rewind(clock_minute) => current.rewind(clock_minute)
       :run_test(chosen) => lab.run(chosen, current.world.ocean, current.world.sky)
     }
   }

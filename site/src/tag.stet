@@ -16,11 +16,11 @@ pub data Fix { minute: Size, depth: Depth, gut: Gut, is_day: Bool }
 pub type Tag { pub readonly index: Size, track: List<Fix> = [] }
 
 // Tags the animal that's drawn nearest to a spot in the picture.
-pub fn Tag.near(spot: Spot, shown: World) -> Tag? {
-  now = Scene(shown.sky, shown.seconds(), spot.width, 0)
+pub fn Tag.near(spot: Spot, world: World) -> Tag? {
+  now = Scene(world.sky, world.seconds(), spot.width, 0)
   var nearest: Tag? = none, least = F32.max_value()
-  for index in 0..shown.ocean.grazers.size {
-    at = swarm.point_of(index, shown.ocean, F32(shown.part_minute), now)
+  for index in 0..world.ocean.grazers.size {
+    at = swarm.point_of(index, world.ocean, F32(world.part_minute), now)
     distance = (at - spot.at).length()
     if distance < least { (nearest, least) = (Tag { index }, distance) }
   }

@@ -71,9 +71,9 @@ test "four nights under a full moon, six clouds and the lamp leave less and less
 // ## Other starts, with fewer animals
 
 fn small_world_at(day_number: Int, hours: Int, minutes: Int) -> World {
-  var shown = World(1, population: 300)
-  while shown.ocean.minute < (day_number - 1) * day + hours * hour + minutes { shown.advance(0.04) }
-  shown
+  var world = World(1, population: 300)
+  while world.ocean.minute < (day_number - 1) * day + hours * hour + minutes { world.advance(0.04) }
+  world
 }
 
 fn first_night(day_number: Int, hours: Int, minutes: Int) -> Int {

@@ -11,13 +11,13 @@ import ../rules/units { day, hour }
 const tallest_pile = 120.0
 
 // Each band has one color and thickness right across, as its chip in the seabed's record does.
-pub view Piles(shown: Report) {
-  most = max(shown.a.carbon(), shown.b.carbon())
+pub view Piles(report: Report) {
+  most = max(report.a.carbon(), report.b.carbon())
 
   <figure class="piles">
     <figcaption>"The bands, with the newest on top"</figcaption>
     for side in Side.all {
-      outcome = shown.outcome(side)
+      outcome = report.outcome(side)
       <div class="pile-{side.name}">
         for night in outcome.nights.reversed() key night.band.number {
           band = night.band
@@ -47,8 +47,8 @@ const bottom = 176.0
 data Scales { first: Int, last: Int, deepest: Int }
 
 // Both sides were read at the same hours, for at least a day.
-fn Scales.of(shown: Report) -> Scales {
-  (a, b) = (shown.a.hourly, shown.b.hourly)
+fn Scales.of(report: Report) -> Scales {
+  (a, b) = (report.a.hourly, report.b.hourly)
   var deepest = 100
   for reading in a + b { deepest = max(deepest, reading.meters.ceil_div(100) * 100) }
   Scales { first: a[0].minute, last: a[a.size - 1].minute, deepest }
@@ -71,8 +71,8 @@ fn Scales.is_labeled(self, minute: Int) -> Bool {
   minute % (if @last - @first < 3 * day { 6 * hour } else { 12 * hour }) == 0
 }
 
-pub view DepthChart(shown: Report) {
-  scales = Scales.of(shown)
+pub view DepthChart(report: Report) {
+  scales = Scales.of(report)
 
   <figure class="depth-chart">
     <figcaption>
@@ -91,7 +91,7 @@ pub view DepthChart(shown: Report) {
       role="img"
       aria-label="Each side's average depth at each hour, with the test's nights shaded. A's line is solid, and B's is dashed."
     >
-      for night in shown.a.nights key night.band.number {
+      for night in report.a.nights key night.band.number {
         began = night.at_nightfall.minute
         (dusk, dawn) = (scales.x(began), scales.x(began + day - nightfall + night_end))
         <rect x={dusk} y={top} width={dawn - dusk} height={bottom - top}/>
@@ -102,7 +102,7 @@ pub view DepthChart(shown: Report) {
         <line class="rule" x1={left} x2={right} y1={y} y2={y}/>
         <text class="meters" x={left - 4.0} y={y}>"{meters}"</text>
       }
-      for reading in shown.a.hourly key reading.minute {
+      for reading in report.a.hourly key reading.minute {
         if not scales.is_labeled(reading.minute) { continue }
         x = scales.x(reading.minute)
         <line class="rule" x1={x} x2={x} y1={bottom} y2={bottom + 3.0}/>
@@ -113,7 +113,7 @@ pub view DepthChart(shown: Report) {
       </text>
       <text class="axis" x={(left + right) / 2.0} y={bottom + 28.0}>"Hour of the day"</text>
       for side in Side.all {
-        <polyline class="side-{side.name}" points={scales.points(shown.outcome(side).hourly)}/>
+        <polyline class="side-{side.name}" points={scales.points(report.outcome(side).hourly)}/>
       }
     </svg>
   </figure>

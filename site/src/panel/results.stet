@@ -11,13 +11,13 @@ import ./charts { DepthChart, Piles }
 
 pub view Results() {
   <div class="results">
-    if lab.reports.get(lab.opened - 1) is some(shown) {
+    if lab.reports.get(lab.opened - 1) is some(report) {
       <header>
         <tabs.Tabs
           id="tests"
           aria-label="Finished tests"
           items={lab.reports.map(finished => finished.number)}
-          selected={shown.number}
+          selected={report.number}
           on.select={lab.reopen(value)}
         >
           view label(number) { "Test {number}" }
@@ -30,33 +30,33 @@ pub view Results() {
           "Download"
         </button>
       </header>
-      <tabs.Panel id="tests"><Findings shown={shown}/></tabs.Panel>
+      <tabs.Panel id="tests"><Findings report={report}/></tabs.Panel>
     } else {
       <p>"Results will show here, and are kept until the page is reloaded."</p>
     }
   </div>
 }
 
-view Findings(shown: Report) {
-  <h3>{shown.verdict().sentence()}</h3>
+view Findings(report: Report) {
+  <h3>{report.verdict().sentence()}</h3>
   <div class="settings">
     for side in Side.all {
-      setting = shown.plan.setting(side)
+      setting = report.plan.setting(side)
       <p>
         <b>"{side.label}: "</b>
         "{setting.moon.label}, {setting.clouds.with_noun("cloud", "clouds")}, lamp {setting.lamp_word()}"
       </p>
     }
-    <p class.unfair={shown.plan.is_unfair()}>
-      "Both ran for {shown.plan.nights.with_noun("night", "nights")}. {shown.plan.fairness()}"
+    <p class.unfair={report.plan.is_unfair()}>
+      "Both ran for {report.plan.nights.with_noun("night", "nights")}. {report.plan.fairness()}"
     </p>
   </div>
-  <Figures rows={shown.rows()}/>
+  <Figures rows={report.rows()}/>
   <p>
     "Algae is their carbon at nightfall, and depth is the animals' average at midnight. Carbon is what the night's band holds."
   </p>
-  <Piles shown={shown}/>
-  <DepthChart shown={shown}/>
+  <Piles report={report}/>
+  <DepthChart report={report}/>
 }
 
 view Figures(rows: List<Row>) {

@@ -34,7 +34,7 @@ pub fn Fish.new(number: Int, now: Scene) -> Fish {
   }
 }
 
-pub fn draw(edit pass: RenderPass, sea: Water, now: Scene) {
+pub fn draw(edit pass: RenderPass, water: Water, now: Scene) {
   pass.draw_quads(
     gpu.Buffer.of(List.filled_by(school_count * school_size, number => Fish(number, now))),
     :alpha,
@@ -43,7 +43,7 @@ pub fn draw(edit pass: RenderPass, sea: Water, now: Scene) {
       across: fish.heading * fish.half_length,
       down: vec2(0, fish.half_length * 0.3),
     },
-    (pixel, fish) => fish.color_at(pixel.uv * 2 - 1, sea.light_at(fish.at, now), now),
+    (pixel, fish) => fish.color_at(pixel.uv * 2 - 1, water.light_at(fish.at, now), now),
   )
 }
 

@@ -46,7 +46,7 @@ pub fn draw(
   edit pass: RenderPass,
   index: Size,
   sea: Ocean,
-  backdrop: Water,
+  water: Water,
   part_minute: F32,
   now: Scene,
 ) {
@@ -56,7 +56,7 @@ pub fn draw(
     gpu.Buffer.of([Quad.stroke(lens.focus, glass.center, glass.radius * 1.1)]),
     :alpha,
     quad => quad,
-    (pixel, _) => lens.color_at(pixel.position_2d(), backdrop, now),
+    (pixel, _) => lens.color_at(pixel.position_2d(), water, now),
   )
 
   var portraits = lens.neighbors(index, sea, part_minute, now)
@@ -112,10 +112,10 @@ fn is_near(a: Position, b: Position, reach: Int) -> Bool {
 }
 
 // The magnified water inside a rim, from which a thread leads to a ring round the animal itself.
-fn Lens.color_at(self, at: Vec2, backdrop: Water, now: Scene) -> Rgba {
+fn Lens.color_at(self, at: Vec2, water: Water, now: Scene) -> Rgba {
   outside = @glass.outside(at)
   if outside < 0 {
-    seen = backdrop.color_at(@focus + (at - @glass.center) / zoom, now)
+    seen = water.color_at(@focus + (at - @glass.center) / zoom, now)
       * (0.3 + 0.4 * smoothstep(0, -0.05, outside))
     return seen.mix(brass, now.coverage(-outside - 0.0012)).opaque()
   }

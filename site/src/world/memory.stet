@@ -35,25 +35,28 @@ fn hour_before(minute: Size) -> Int {
   (on_clock(minute) - 1).floor_div(hour) * hour
 }
 
-// The clock can be a little behind the ocean, so `shown` is the minute that it was drawn for. It's
-// ahead of the ocean if there's been a press since then.
-fn World.hour_to_go_back_to(self, shown: Size) -> Int { hour_before(min(shown, @ocean.minute)) }
-
-pub fn World.can_rewind(self, shown: Size) -> Bool {
-  claim result == any memory in @memories { memory.ocean.minute == @hour_to_go_back_to(shown) }
-
-  @hour_to_go_back_to(shown) >= @first_hour()
+// The clock can be a little behind the ocean, so `clock_minute` is the minute that it was drawn
+// for. It's ahead of the ocean if there's been a press since then.
+fn World.hour_to_go_back_to(self, clock_minute: Size) -> Int {
+  hour_before(min(clock_minute, @ocean.minute))
 }
 
-pub fn World.rewind(edit self, shown: Size) {
-  proved require @can_rewind(shown)
-  claim @went_back_from(old self, shown) and @times_rewound == old @times_rewound + 1
+pub fn World.can_rewind(self, clock_minute: Size) -> Bool {
+  claim result
+    == any memory in @memories { memory.ocean.minute == @hour_to_go_back_to(clock_minute) }
+
+  @hour_to_go_back_to(clock_minute) >= @first_hour()
+}
+
+pub fn World.rewind(edit self, clock_minute: Size) {
+  proved require @can_rewind(clock_minute)
+  claim @went_back_from(old self, clock_minute) and @times_rewound == old @times_rewound + 1
 
   // Buried bands keep their order and thickness, and no animal is lost.
   claim @ocean.seabed.bands == old @ocean.seabed.bands
   claim @ocean.grazers.size == old @ocean.grazers.size
 
-  index = (@hour_to_go_back_to(shown) - @first_hour()) / hour
+  index = (@hour_to_go_back_to(clock_minute) - @first_hour()) / hour
   @memories.truncate(index + 1)
   (@ocean, @sky, @part_minute) = (@memories[index].ocean.unpack(), @memories[index].sky, 0.0)
   @times_rewound += 1

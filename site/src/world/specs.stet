@@ -37,8 +37,8 @@ spec fn World.has_kept_all_it_can(self, earlier: World) -> Bool {
 }
 
 // It's just as the later world remembered that hour, and has only forgotten the hours after it.
-pub spec fn World.went_back_from(self, later: World, shown: Size) -> Bool {
-  @ocean.minute == later.hour_to_go_back_to(shown)
+pub spec fn World.went_back_from(self, later: World, clock_minute: Size) -> Bool {
+  @ocean.minute == later.hour_to_go_back_to(clock_minute)
     and @first_hour() == later.first_hour()
     and (every index, memory in @memories { identical(memory, later.memories[index]) })
     and any memory in later.memories {
