@@ -48,8 +48,8 @@ aside select { min-height: 0; padding-block: 0.1rem; background-color: var(--dee
 .kinds button { flex: auto; background: none; border-color: var(--rule); }
 .kinds button[aria-pressed="true"] { border-color: var(--kind); background: var(--rule); }
 .kinds button::before { content: ""; width: 0.55rem; height: 0.55rem; border-radius: 50%; background: var(--kind); }
-aside .verdict { min-height: 3lh; }
-.verdict b { white-space: nowrap; }
+aside .animal-choice { min-height: 3lh; }
+.animal-choice b { white-space: nowrap; }
 .track { display: block; width: 100%; margin-top: 0.3rem; border-radius: 0.3rem; background: #0d1530; fill: var(--kind); }
 .track rect { fill: #16355c; shape-rendering: crispEdges; }
 .track .meal { fill: #ffc95c; }
@@ -64,25 +64,25 @@ aside .verdict { min-height: 3lh; }
 .bar span { display: block; height: 100%; }
 
 /* The table gets the height that the words leave, so that it has the only scroll bar. */
-.core-log { display: flex; flex-direction: column; width: min(21.5rem, 100vw); padding: 1rem; background: var(--deep); }
-.core-log > * { margin-block: 0 0.6rem; }
-.core-log::backdrop { background: none; backdrop-filter: none; }
-.core-log :is(table, thead, tbody, tr, th, td) { background: var(--deep); border-color: var(--rule); box-shadow: none; }
+.seabed-record { display: flex; flex-direction: column; width: min(21.5rem, 100vw); padding: 1rem; background: var(--deep); }
+.seabed-record > * { margin-block: 0 0.6rem; }
+.seabed-record::backdrop { background: none; backdrop-filter: none; }
+.seabed-record :is(table, thead, tbody, tr, th, td) { background: var(--deep); border-color: var(--rule); box-shadow: none; }
 
 /* The columns share the width that there is, and none gets less than its words need. */
-.core-log table { table-layout: auto; min-width: 0; }
-.core-log :is(th, td) { width: auto; padding-inline: 6px; }
-.core-log td { white-space: normal; overflow-wrap: normal; }
-.core-log th:first-child { width: 24%; }
-.core-log th:last-child { width: 30%; }
+.seabed-record table { table-layout: auto; min-width: 0; }
+.seabed-record :is(th, td) { width: auto; padding-inline: 6px; }
+.seabed-record td { white-space: normal; overflow-wrap: normal; }
+.seabed-record th:first-child { width: 24%; }
+.seabed-record th:last-child { width: 30%; }
 .sample { display: inline-block; width: 1.6rem; margin-left: 0.5rem; vertical-align: middle; }
 
 /* In a short window the words would leave no room, so they scroll away with the rows. */
 @media (max-height: 32rem) {
-  .core-log { display: block; scroll-padding-top: 4rem; }
-  .core-log .data-table { overflow: visible; }
-  .core-log th { top: -1rem; }
-  .core-log :is(tr, td) { height: auto; }
+  .seabed-record { display: block; scroll-padding-top: 4rem; }
+  .seabed-record .data-table { overflow: visible; }
+  .seabed-record th { top: -1rem; }
+  .seabed-record :is(tr, td) { height: auto; }
 }
 
 /* The fair test */

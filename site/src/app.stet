@@ -1,11 +1,11 @@
 // The page: the ocean, and a panel beside it.
 import widgets/tooltips { Tooltips }
 import ./panel/controls { SkyControls, Timepiece }
-import ./panel/core_log { CoreLog }
 import ./panel/fair_test { FairTest }
 import ./panel/field_notes { FieldNotes }
 import ./panel/labels { BandLabel, DepthScale }
 import ./panel/ledger { Ledger }
+import ./panel/seabed_record { SeabedRecord }
 import ./stage { Picture }
 import ./world { full_population }
 
@@ -41,7 +41,7 @@ view Page() {
         <SkyControls above={status.sky}/>
         <FieldNotes followed={status.followed}/>
         <Ledger carbon={status.carbon}/>
-        <CoreLog nights={stage.nights}/>
+        <SeabedRecord nights={stage.nights}/>
         <FairTest/>
       }
     </aside>

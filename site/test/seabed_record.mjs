@@ -32,7 +32,7 @@ async function playTheLongestWords() {
 // Whatever can be read in full just now, and whatever is wider than the box that clips it.
 async function look() {
   for (let frame = 0; frame < 3 || document.getAnimations().length > 0; frame++) await nextFrame();
-  const record = document.querySelector(".core-log");
+  const record = document.querySelector(".seabed-record");
   const shows = (element, { left, right, top, bottom }) => [left + 1, right - 1].every(x =>
     [top + 1, bottom - 1].every(y => element.contains(document.elementFromPoint(x, y))));
   const isReadable = element => {
@@ -82,7 +82,7 @@ async function checkEveryRow(tab, width, height) {
   const { words } = await tab.run(look);
   await tab.press("Enter");
   assert.ok(words.includes("Close"));
-  assert.equal(await tab.run(() => document.querySelector(".core-log")), null);
+  assert.equal(await tab.run(() => document.querySelector(".seabed-record")), null);
 
   // A row only counts when it's one of at least three.
   const rows = [...new Set(views.flatMap(view => view.rows.length >= 3 ? view.rows : []))]
@@ -137,7 +137,7 @@ suite("the seabed's record", { concurrency: true }, () => {
         const last = together("3* Dim 473,676", "2* Bright 326,951", "1* Bright 330,842");
         assert.ok(0 <= first && first < last);
         assert.ok(views.at(-1).words.some(words => words.startsWith("* This was before you came")));
-        assert.equal(await tab.run(() => document.querySelector(".core-log")), null);
+        assert.equal(await tab.run(() => document.querySelector(".seabed-record")), null);
       });
     }
   }));

@@ -98,7 +98,7 @@ fn ocean_shown(tab: BrowserTab) -> List<Text> {
   rows = record_shown(tab)
   tab.click("Pause")  // This has the panel made afresh.
   wait(frame)
-  rows + tab.texts(css(".clock, .controls > span, .ledger .units, .verdict")) + sky_shown(tab)
+  rows + tab.texts(css(".clock, .controls > span, .ledger .units, .animal-choice")) + sky_shown(tab)
 }
 
 test "a test shows its progress, runs alone, and leaves the ocean as it was, finished or not" {

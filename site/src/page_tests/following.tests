@@ -15,7 +15,7 @@ test "a tap in the water follows the nearest animal, and its button lets it go" 
   // Krill are the easiest to see, so they stay deepest, and the deepest of them are well fed.
   tap_picture(tab, 0.1 * width, 0.78 * height)
   expect tab.texts(followed_kind()) == ["Krill"]
-  [gut, goal, if_starving, if_full] = tab.texts(css(".verdict b"))
+  [gut, goal, if_starving, if_full] = tab.texts(css(".animal-choice b"))
       .map(text => figure(text.cut(' ').0))
     else panic("a figure is missing")
   expect 4 < gut < 16
@@ -71,7 +71,7 @@ fn open_desktop_at(time: Str) -> BrowserTab {
 // meter, and any finer digits only show how far the page has scrolled.
 fn animal_shown(tab: BrowserTab) -> (List<Text>, List<Text>) {
   track = track_shown(tab).map(meters => meters.to_fixed(1))
-  (tab.texts(css(".kinds [aria-pressed=true], .verdict b")), track)
+  (tab.texts(css(".kinds [aria-pressed=true], .animal-choice b")), track)
 }
 
 test "at midnight a tap inside the lens's rim keeps its copepod, and one outside follows a krill" {

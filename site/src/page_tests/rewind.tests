@@ -149,7 +149,7 @@ test "after Rewind the same krill is followed, and its track ends before the div
   sea = ocean_at_five()
   krill = sea.grazers[tag.Tag.any(:krill, sea)?.index else panic("there should be a krill")]
   expect tab.texts(followed_kind()) == ["Krill"]
-  expect tab.texts(css(".verdict b"))[0] == "{krill.gut} of 16"
+  expect tab.texts(css(".animal-choice b"))[0] == "{krill.gut} of 16"
 
   // Its dots are from 03:30, and then every twenty minutes from 03:40 until 05:00.
   track = track_shown(tab)

@@ -20,7 +20,7 @@ pub view FieldNotes(followed: Profile?) {
       }
     </div>
     if followed is some(profile) {
-      <p class="verdict">
+      <p class="animal-choice">
         "It holds "
         <b>"{profile.animal.gut} of {full}"</b>
         " units, and picks "

@@ -1,7 +1,8 @@
 // Where the carbon is.
 import ../rules/census { Census }
 
-// The air and the sediment hold far more than the other pools, so only those have bars.
+// The units that fill a bar. Only the algae, the animals and the pellets have one, since the air
+// and the sediment hold far more.
 const full_bar = 1_900_000
 
 pub view Ledger(carbon: Census) {

@@ -1,4 +1,4 @@
-// How the panel describes the sky.
+// The panel's words for the time, for why Rewind stops, and for the sky.
 import ../rules/ocean { nightfall }
 import ../rules/sky { Sky }
 import ../rules/units { day, hour, on_clock }

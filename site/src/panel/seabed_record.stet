@@ -1,10 +1,10 @@
-// A table of every buried band, including those that have sunk out of the picture.
+// The seabed's record, as a table of every buried band, even those that are out of the picture.
 import extra/data_table
 import widgets/dialog
 import ../picture/strata { color_of_night }
 import ../record { Night, describe }
 
-pub view CoreLog(nights: List<Night>) {
+pub view SeabedRecord(nights: List<Night>) {
   var is_open = false
 
   <section>
@@ -12,7 +12,7 @@ pub view CoreLog(nights: List<Night>) {
     if @is_open {
       <dialog.Sheet
         side={:right}
-        class="core-log"
+        class="seabed-record"
         aria-label="The seabed's record"
         on.close={@is_open = false}
       >
