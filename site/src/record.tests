@@ -1,5 +1,4 @@
 import shading { vec2 }
-import ./rules/sky { CloudCount, Sky }
 import ./rules/units { Lighting }
 
 test "a spot in the mud reads as the night that left it, with the newest on top" {
@@ -55,30 +54,10 @@ test describe {
   units.full_moonlight + units.tenfold => "Very bright"
 }
 
-type Percent = Int where 0 <= it < 100
-
-// A source deserves the credit for a light that would be under half as bright without it.
-fn credits_fairly(light: Int, without_moon: Int, without_lamp: Int) -> Bool {
-  (word, twofold) = (describe(light).lower_ascii(), 150)
-  (is_moons, is_lamps) = (light > without_moon + twofold, light > without_lamp + twofold)
-  (is_moons or not word.contains("moon"))
-    and (is_lamps or not word.contains("lamp"))
-    and not (word.contains("star") and (is_moons or is_lamps))
-}
-
-test "under any sky, the record never credits a light to something that didn't give it" (
-  phase: Percent,
-  cloud_count: CloudCount,
-  is_lamp_lit: Bool,
-) {
-  midnight = Sky { time_of_day: 0, phase: F32(phase) / 100, cloud_count, is_lamp_lit }
-  lit = midnight.lighting()
-  moonless = Sky { ..midnight, phase: 0 }.lighting()
-  lampless = Sky { ..midnight, is_lamp_lit: false }.lighting()
-
-  for column, light in lit {
-    expect credits_fairly(light, moonless[column], lampless[column])
+// A band only knows how much light there was, and the same light can have different sources.
+test "a band's word never names a source of light" {
+  for light in 0..=units.brightest {
+    word = describe(light).lower_ascii()
+    expect not ["sun", "moon", "star", "lamp"].any(source => word.contains(source))
   }
-
-  expect credits_fairly(lit.sum() / 256, moonless.sum() / 256, lampless.sum() / 256)
 }

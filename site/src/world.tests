@@ -43,13 +43,6 @@ test "a band has the light that the sky gave each column from 21:00 until 03:00"
   expect band.lighting.any(light => light < 2000) and band.lighting.any(light => light > 3200)
 }
 
-test "the record doesn't call any part of a moonless night moonlit" {
-  var world = World(1, population: 0)
-  world.sky.phase = 0
-  _ = night(edit world, 25)
-  expect not world.ocean.seabed.bands[24].lighting.any(light => describe(light) == "Moonlit")
-}
-
 // ## When a bright night leaves a thinner band
 
 // The page's own world, with its controls set as it opens.
