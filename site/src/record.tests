@@ -17,7 +17,8 @@ test "a spot in the mud reads as the night that left it, with the newest on top"
 }
 
 test "in a deep seabed, the nights read in order, all the way to the bottom of the picture" {
-  count = each(47, 48, 49, 50, 120)
+  // Some 42 of these thin bands fill the picture. With more, the oldest are left out.
+  count = each(42..=120)
   nights: List<Lighting> = List.filled_by(count, k => [2500 + k * 37 % 400; column_count])
   sea = Ocean.with_past(1, 0, 0, nights[0], nights)
   layers = sea.seabed.bands.map(band => band.thickness) + [sea.seabed.fresh]
@@ -37,11 +38,12 @@ test "in a deep seabed, the nights read in order, all the way to the bottom of t
   expect top > 1
 }
 
+// Some 20 usual bands fill the picture. These are far more, but under the lamp they're very thin.
 test "old bands stay in the picture under a lamp that's kept in one place for 50 nights" {
-  var lamplit: Lighting = [1500; column_count]
+  starlit: Lighting = [1500; column_count]
+  var lamplit = copy starlit
   lamplit[48..80].fill(4000)
-  nights: List<Lighting> =
-    List.filled_by(74, k => if k < 24 { [1500; column_count] } else { lamplit })
+  nights = List.filled(24, starlit) + List.filled(50, lamplit)
   sea = Ocean.with_past(1, 0, 0, lamplit, nights)
   expect night_at(Spot { at: vec2(0.5, ground_y(0.25) + 0.005), width: 2 }, sea)?.number == 24
 }

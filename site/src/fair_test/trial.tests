@@ -12,7 +12,7 @@ fn finish(from: World, setting: Setting, nights: NightCount) -> Trial {
 
 fn is_near(carbon: Int, wanted: Int) -> Bool { (carbon - wanted).abs() * 50 <= wanted }
 
-// ## The ticket's cases, from the ocean as the page opens
+// ## What a class would find, starting from the ocean as the page opens
 
 fn from_opening(setting: Setting, nights: NightCount) -> List<TestNight> {
   finish(World(1), setting, nights).outcome().nights
@@ -90,7 +90,7 @@ test first_night {
   26, 12, 30 => 26
 }
 
-// Plays a side by the ticket's words, watching the clock and the seabed.
+// Plays a side by the rules in README.md, watching the clock and the seabed.
 fn plain_outcome(from: World, setting: Setting, nights: Int) -> Outcome {
   var sea = copy from.ocean, above = copy from.sky
   above.phase = F32(Int(setting.moon)) / 4

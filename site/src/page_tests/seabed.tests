@@ -1,8 +1,9 @@
 // The seabed's bands, in the picture, under the pointer and in the record.
 import test_tabs { BrowserTab, TestColor, css, wait }
+import ../opening
 import ../picture/layout { ground_y }
 import ../picture/strata
-import ../rules/seabed { Band }
+import ../rules/seabed { Seabed }
 import ../session { Request, Session }
 import ./helpers {
   carbon_in_row, clock, color_near, colors_down, figure, frame, height, hover_picture, open_desktop,
@@ -160,9 +161,12 @@ test "in the record, a band with more carbon has a taller chip" {
 }
 
 // ## A deep seabed
+//
+// Some 20 bands fill the picture. So by night 53, the 24 that the page opened with have been
+// pressed out of sight, and all those that are drawn were buried while it played.
 
-// The next test's steps, frame for frame, without a page. The newest band comes first.
-fn twin_of_53_nights() -> List<Band> {
+// The next test's steps, frame for frame, without a page.
+fn twin_of_53_nights() -> Seabed {
   var twin = Session(1)
   for _ in 0..3 { twin.advance(0.1) }
   for request in [Request.set_cloud_count(0), :set_lamp(false), :set_pace(:fast)] {
@@ -175,7 +179,7 @@ fn twin_of_53_nights() -> List<Band> {
     for _ in 0..150 { twin.advance(0.1) }
   }
 
-  twin.world.ocean.seabed.bands.reversed()
+  twin.world.ocean.seabed
 }
 
 test "with more bands than the picture keeps, each is drawn as deep as the carbon above it says" {
@@ -186,7 +190,8 @@ test "with more bands than the picture keeps, each is drawn as deep as the carbo
   tab.click("Fast forward")
   wait(2200ms + 15s * 26)
 
-  // A month goes evenly into 48 nights, so these three break the pattern.
+  // The bands repeat each month, so a picture that was a month behind would look right. These three
+  // break the pattern.
   for phase in ["0", "50", "0"] {
     tab.type("Moon", phase)
     wait(15s)
@@ -213,7 +218,9 @@ test "with more bands than the picture keeps, each is drawn as deep as the carbo
   expect pale == [52, 50, 49, 42, 41]
 
   // The table only gives a band's average thickness, so a twin says how thick it is in each place.
-  bands = twin_of_53_nights()
+  twin = twin_of_53_nights()
+  bands = twin.bands.reversed()
+  expect strata.bands_in_sight(twin) <= bands.size - opening.past_nights
   expect rows.map(row => carbon_in_row(row)) == bands.map(band => band.carbon())
   tab.set_gpu_drawing(false)
   for x in [F32(0.17), 0.5, 0.83] {

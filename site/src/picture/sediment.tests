@@ -3,10 +3,13 @@ import ../rules/units { Lighting, day }
 // No two nights have the same light, so a row can only match its own.
 fn light_of(night: Int) -> Lighting { [1000 + 20 * night; column_count] }
 
-test "the GPU has the newest bands, as the seabed outgrows the rows that it keeps" {
-  var sea = Ocean.with_past(1, 0, day / 2, light_of(0), List.filled_by(46, k => light_of(k + 1)))
+// Some 20 of these bands fill the picture, so with this many, most are left out.
+const past = 46
+
+test "at each nightfall the GPU gets the newest bands, and only enough to fill the picture" {
+  var sea = Ocean.with_past(1, 0, day / 2, light_of(0), List.filled_by(past, k => light_of(k + 1)))
   var mud = Sediment()
-  for night in 47..=52 {
+  for night in past + 1..=past + 6 {
     for _ in 0..day { sea.step(light_of(night)) }
     mud.catch_up(sea)
 
