@@ -18,7 +18,7 @@ The result reads:
 
     B buried 54% less carbon than A.
 
-Your figure may be a point or two lower, since the test starts from the ocean as it stands when you press. The table shows why. At midnight the animals were about 54 m down under the new moon, but the full moon held them at about 95 m, where there's less to eat.
+Your figure may differ by a point or two, since the test starts from the ocean as it stands when you press. The result's table shows why B buried less. At midnight the animals were about 54 m down under the new moon, but the full moon held them at about 95 m, where there's less to eat.
 
 ## What to try next
 
